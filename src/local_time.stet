@@ -1,0 +1,70 @@
+// Local clock time. Everything is counted in whole minutes, which is what the calendar prints.
+import time
+
+pub const minutes_per_day = 1440
+
+// Minutes since the start of 1970 in universal time.
+pub type Instant = Int
+
+// A date and time on the local clock, as minutes since it showed the start of 1970. When clocks
+// change, a reading may belong to two instants or to none.
+pub type Reading = Int
+
+// Minutes since midnight. It includes 24:00, for the end of a day.
+pub type TimeOfDay = Int where 0 <= it <= minutes_per_day
+
+// Reads HH:MM or H:MM.
+pub fn parse_time(text: Str) -> TimeOfDay? {
+  (hours, some(minutes)) = text.cut(':') else return none
+  if hours.size > 2 or minutes.size != 2 { return none }
+  hour = try hours.parse_digits(10)
+  minute = try minutes.parse_digits(10)
+  if minute < 60 { TimeOfDay.of(hour * 60 + minute) } else { none }
+}
+
+pub fn format_time(minutes: TimeOfDay) -> Text {
+  "{(minutes / 60).zero_pad(2)}:{(minutes % 60).zero_pad(2)}"
+}
+
+pub fn midnight(date: time.Date) -> Reading { date.day_number() * minutes_per_day }
+
+pub fn date_of(reading: Reading) -> time.Date {
+  time.Date.from_day_number(reading.floor_div(minutes_per_day))
+}
+
+pub fn time_of(reading: Reading) -> TimeOfDay { reading.floor_mod(minutes_per_day) }
+
+// How far the local clock is ahead of universal time.
+pub data Offset { minutes: OffsetMinutes }
+pub type OffsetMinutes = Int where -minutes_per_day < it < minutes_per_day
+
+pub Offset is Shown {
+  fn text(self) -> Text {
+    "{if @minutes < 0 { "-" } else { "+" }}{format_time(@minutes.abs())}"
+  }
+}
+
+pub Offset is FromText {
+  misfit = "has to be a sign, hours and minutes, such as +01:00 or -03:30"
+
+  fn read(text: Str) -> Offset? {
+    minutes = if text.strip_prefix("-") is some(behind) {
+      -(try parse_time(behind))
+    } else {
+      try parse_time(text.trim_prefix("+"))
+    }
+
+    Offset { minutes: try OffsetMinutes.of(minutes) }
+  }
+}
+
+// The clock takes this offset at this instant.
+pub data Change { at: Instant, offset: Offset }
+
+// `first` is the offset before any of the changes.
+pub data LocalClock { first: Offset, changes: List<Change> = [] }
+  where every i in 1..changes.size { changes[i - 1].at < changes[i].at }
+
+pub fn LocalClock.offset_at(self, at: Instant) -> Offset {
+  @changes.last_where(change => change.at <= at)?.offset else @first
+}
