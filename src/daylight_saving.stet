@@ -1,0 +1,110 @@
+// Yearly rules for daylight saving, and the clock changes that they lead to.
+import time
+import ./local_time { Change, LocalClock, Offset, TimeOfDay, minutes_per_day }
+
+pub type Week = first | second | third | fourth | last
+pub type Weekday = Int where 1 <= it <= 7
+
+pub const weekday_names: [Str; 7] = [
+  "Monday", "Tuesday", "Wednesday", "Thursday", "Friday", "Saturday", "Sunday",
+]
+
+pub type DayOfMonth = fixed(time.Day) | weekday(Week, Weekday)
+
+// When the clocks change each year. `time` is what they show just before they do.
+pub type Rule { day: DayOfMonth, month: time.Month, time: TimeOfDay }
+
+pub Rule is Shown {
+  fn text(self) -> Text {
+    day = match @day {
+      :fixed(number) => "{number}"
+      :weekday(week, weekday) => "{week.name} {weekday_names[weekday - 1]}"
+    }
+
+    "{day} {time.month_names[@month - 1]} {local_time.format_time(@time)}"
+  }
+}
+
+pub Rule is FromText {
+  misfit =
+    "has to be a day of every year and a time, such as 'last Sun Mar 02:00' or '21 Mar 24:00'"
+
+  fn read(text: Str) -> Rule? {
+    lower = text.lower_ascii()
+    words = lower.words().list()
+    [.., month_name, clock_time] = words else return none
+    month = time.Month.of(try number_of(month_name, time.month_names))
+    day = parse_day(words[..words.size - 2], try month)
+    Rule { day: try day, month: try month, time: try local_time.parse_time(clock_time) }
+  }
+}
+
+// Counts from 1. The word may be a whole name or its first three letters.
+fn number_of(word: Str, names: [Str]) -> Int? {
+  index = names.find_where(name => {
+    word.equals_no_case_ascii(name) or word.equals_no_case_ascii(name.first_bytes(3))
+  })
+
+  index.map(found => found + 1)
+}
+
+fn parse_day(words: [Str], month: time.Month) -> DayOfMonth? {
+  match words {
+    [digits] => {
+      common_year = 2001  // A rule for 29 February would say nothing about most years.
+      date = try time.Date.of(common_year, month, try digits.parse_digits(10))
+      :fixed(date.day)
+    }
+    [week, weekday] => :weekday(try Week.from_name(week), try number_of(weekday, weekday_names))
+    else => none
+  }
+}
+
+fn Rule.date_in(self, year: time.Year) -> time.Date {
+  first = time.Date { year, month: @month, day: 1 }
+  day = match @day {
+    :fixed(number) => number
+    :weekday(week, weekday) => {
+      earliest = 1 + (weekday - first.weekday()).floor_mod(7)
+      weeks = if week is :last {
+        (time.days_in_month(year, @month) - earliest) / 7
+      } else {
+        Int(week)
+      }
+
+      earliest + 7 * weeks
+    }
+  }
+
+  time.Date { year, month: @month, day }
+}
+
+fn Rule.change_in(self, year: time.Year, before: Offset, after: Offset) -> Change {
+  Change { at: local_time.midnight(@date_in(year)) + @time - before.minutes, offset: after }
+}
+
+// The clocks have `offset` from `start` until `end`, which south of the equator is in the next
+// year.
+pub data DaylightSaving { offset: Offset, start: Rule, end: Rule }
+
+// The same rule for both would otherwise mean daylight saving for all of the year but an hour.
+pub data ChangesTooClose {}
+
+// Returns a clock that's right throughout `year`, and for months on either side, since a change at
+// New Year affects both years.
+pub fn DaylightSaving.clock(self, standard: Offset, year: time.Year) -> LocalClock {
+  require 0 < year < 9999
+
+  var changes = List<Change>()
+  for each_year in year - 1..=year + 1 {
+    changes.push(@start.change_in(each_year, standard, @offset))
+    changes.push(@end.change_in(each_year, @offset, standard))
+  }
+
+  changes.sort_by(change => change.at)
+  for i in 1..changes.size {
+    if changes[i].at - changes[i - 1].at < minutes_per_day { fail ChangesTooClose {} }
+  }
+
+  LocalClock { first: if changes[0].offset == standard { @offset } else { standard }, changes }
+}
