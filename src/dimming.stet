@@ -1,0 +1,65 @@
+// Dimming periods, and the power that they allow at each reading of the local clock.
+import ./local_time { Reading, TimeOfDay, format_time, minutes_per_day, parse_time }
+
+// A percentage of full power. At 0 the lamps are off.
+pub type Power = Int where 0 <= it <= 100
+pub const full_power = 100
+
+// Every day from `start` until just before `end`, which is on the next day if it's the earlier
+// time. Equal times are ruled out because they could mean either all day or never.
+pub data Period { start: TimeOfDay, end: TimeOfDay, power: Power }
+  where start != end and start < minutes_per_day
+
+pub Period is Shown {
+  fn text(self) -> Text { "{format_time(@start)}-{format_time(@end)}={@power}%" }
+}
+
+pub Period is FromText {
+  misfit = "has to be two different times and a power from 0 to 100, such as 23:00-05:00=50"
+
+  fn read(text: Str) -> Period? {
+    (times, some(percent)) = text.cut('=') else return none
+    (first, some(second)) = times.cut('-') else return none
+    start = try parse_time(first)
+    end = try parse_time(second)
+    power = try Power.of(try percent.trim_suffix("%").parse_digits(10))
+    if start == end or start == minutes_per_day { return none }
+    Period { start, end, power }
+  }
+}
+
+// The period that begins on `day` is one unbroken run of readings, even if it passes midnight.
+spec fn is_in_run(period: Period, day: Int, reading: Int) -> Bool {
+  last_day = if period.end < period.start { day + 1 } else { day }
+  day * 1440 + period.start <= reading < last_day * 1440 + period.end
+}
+
+pub fn Period.covers(self, reading: Reading) -> Bool {
+  claim result == any day: Int { is_in_run(self, day, reading) }
+
+  time = local_time.time_of(reading)
+  is_covered = if @start < @end { @start <= time < @end } else { @start <= time or time < @end }
+
+  spec today = reading.floor_div(1440)
+  prove if is_covered {
+    is_in_run(self, if time < @start { today - 1 } else { today }, reading)
+  }
+
+  is_covered
+}
+
+// Where periods overlap, the lowest power wins, so their order doesn't matter.
+pub fn allowed_power(periods: [Period], reading: Reading) -> Power {
+  claim every period in periods {
+    if period.covers(reading) { result <= period.power }
+  }
+
+  claim result == 100 or any period in periods { period.covers(reading) and result == period.power }
+
+  var lowest: Power = full_power
+  for period in periods {
+    if period.covers(reading) { lowest = min(lowest, period.power) }
+  }
+
+  lowest
+}
