@@ -1,0 +1,80 @@
+// Follows the sun and the local clock a minute at a time.
+//
+// Looking at every minute takes a fraction of a second for a year. Unlike a formula for the times
+// of dusk and dawn, it needs no special case for a day that has none, or one, or three.
+import ./local_time { Instant, LocalClock, Offset, Reading, minutes_per_day }
+import ./photocell { Photocell, Thresholds }
+import ./sun { Elevation, Place }
+
+pub data Site { place: Place, thresholds: Thresholds, clock: LocalClock }
+
+// `timer` is the latest reading that the clock has shown so far. Dimming and dates go by it,
+// because it never goes back: it waits through a repeated hour, and jumps over a skipped one.
+pub data Minute { at: Instant, offset: Offset, timer: Reading, sun: Elevation, is_night: Bool }
+
+// The middle of a minute stands for all of it, so a crossing is rounded to the nearest minute.
+fn elevation_in(place: Place, minute: Instant) -> Elevation {
+  sun.elevation(place, Moment.from_seconds(minute * 60 + 30))
+}
+
+// In twilight, whether it's night depends on how twilight began, and near a pole that may have been
+// months ago. If a whole year is twilight, the sun never leaves it.
+fn photocell_at(site: Site, at: Instant) -> Photocell {
+  claim identical(result.thresholds, site.thresholds)
+
+  a_year_before = at - 366 * minutes_per_day
+  var start = at
+  while start > a_year_before
+      and site.thresholds.sky(elevation_in(site.place, start)) is :twilight {
+    start -= 1
+  }
+
+  var photocell = Photocell(site.thresholds, elevation_in(site.place, start))
+  for minute in start + 1..=at { photocell.see(elevation_in(site.place, minute)) }
+  photocell
+}
+
+// No minute is missing or repeated, and the timer never goes back.
+pub spec fn is_unbroken(minutes: [Minute]) -> Bool {
+  every i in 0..minutes.size {
+    minutes[i].at == minutes[0].at + i and every j in 0..i { minutes[j].timer <= minutes[i].timer }
+  }
+}
+
+// It's night under a low sun and day under a high one, and that changes only at a crossing.
+spec fn follows_the_sun(minutes: [Minute], thresholds: Thresholds) -> Bool {
+  every i in 0..minutes.size {
+    sky = thresholds.sky(minutes[i].sun)
+    (if sky is :dark { minutes[i].is_night })
+      and (if sky is :bright { not minutes[i].is_night })
+      and if i > 0 and sky == thresholds.sky(minutes[i - 1].sun) {
+        minutes[i].is_night == minutes[i - 1].is_night
+      }
+  }
+}
+
+// Lists the minutes from `start` until just before `end`. The timer is set by the clock at `start`.
+pub fn minutes(site: Site, start: Instant, end: Instant) -> List<Minute> {
+  require start <= end
+  claim result.size == end - start and is_unbroken(result)
+  claim follows_the_sun(result, site.thresholds)
+
+  var found = List<Minute>(), photocell = photocell_at(site, start)
+  var timer = start + site.clock.offset_at(start).minutes
+  for at in start..end {
+    invariant found.size == at - start and identical(photocell.thresholds, site.thresholds)
+    invariant every i, minute in found { minute.at == start + i and minute.timer <= timer }
+    invariant if found.last() is some(last) {
+      identical(last.sun, photocell.elevation) and last.is_night == photocell.is_night
+    }
+
+    invariant is_unbroken(found) and follows_the_sun(found, site.thresholds)
+
+    offset = site.clock.offset_at(at)
+    timer = max(timer, at + offset.minutes)
+    photocell.see(elevation_in(site.place, at))
+    found.push(Minute { at, offset, timer, sun: photocell.elevation, is_night: photocell.is_night })
+  }
+
+  found
+}
