@@ -1,0 +1,64 @@
+import ./daylight_saving { DaylightSaving, Rule }
+import ./local_time { LocalClock }
+import ./photocell { Thresholds }
+import ./sun { Place }
+
+fn date(text: Str) -> time.Date { time.Date.parse(text) else panic("that's a date") }
+fn rule(text: Str) -> Rule { Rule.read(text) else panic("that's a rule") }
+
+fn site_at(latitude: F64, longitude: F64, clock: LocalClock) -> Site {
+  Site {
+    place: Place { latitude, longitude },
+    thresholds: Thresholds { on: -4.0, off: -4.0 },
+    clock,
+  }
+}
+
+const utc = LocalClock { first: Offset { minutes: 0 } }
+
+// It's always night here, so that only the clock matters.
+fn cave(start: Str, end: Str, year: Year) -> Site {
+  saving = DaylightSaving { offset: Offset { minutes: 60 }, start: rule(start), end: rule(end) }
+  clock = saving.clock(utc.first, year) catch _ { panic("they're far apart") }
+  Site { ..site_at(50.0, 0.0, clock), thresholds: Thresholds { on: 90.0, off: 90.0 } }
+}
+
+fn lit_hours(site: Site, first: Str, last: Str) -> List<F64> {
+  days(site, [], date(first), date(last)).map(day => F64(day.schedule.lit_minutes) / 60.0)
+}
+
+test "a polar night is lit throughout and a polar day never is, with no events" {
+  (latitude, when, lit_minutes) = each(
+    (78.2, "2027-12-21", 1440),
+    (78.2, "2027-06-21", 0),
+    (-90.0, "2027-12-21", 0),
+    (-90.0, "2027-06-21", 1440),
+  )
+
+  schedule = days(site_at(latitude, 15.6, utc), [], date(when), date(when))[0].schedule
+  expect schedule.events == [] and schedule.lit_minutes == lit_minutes
+}
+
+test "a day on which clocks change has 23 or 25 hours, even if that's at or across midnight" {
+  site = cave(each("10 Mar 02:00", "10 Mar 00:00", "9 Mar 24:00"), "10 Oct 02:00", 2027)
+  expect lit_hours(site, "2027-03-09", "2027-03-11") == [24.0, 23.0, 24.0]
+
+  other = cave("10 Mar 23:30", each("10 Oct 02:00", "10 Oct 24:00", "10 Oct 00:30"), 2027)
+  expect lit_hours(other, "2027-03-09", "2027-03-11") == [24.0, 23.5, 23.5]
+  expect lit_hours(other, "2027-10-09", "2027-10-11") == [24.0, 25.0, 24.0]
+}
+
+test "an event that's skipped at New Year is in just one of the years" {
+  periods = [Period { start: 23 * 60 + 45, end: 300, power: 50 }]
+  (eve, new_year) = (date("2026-12-31"), date("2027-01-01"))
+  ending = days(cave("31 Dec 23:30", "1 Jun 02:00", 2026), periods, eve, eve)[0]
+  beginning = days(cave("31 Dec 23:30", "1 Jun 02:00", 2027), periods, new_year, new_year)[0]
+  expect ending.schedule.events.map(event => Int(event.after)) == [100]
+  expect beginning.schedule.events.map(event => Int(event.after)) == [50, 100, 50]
+}
+
+test "the farthest offsets still give a whole day" {
+  clock = LocalClock { first: Offset { minutes: each(-1439, 1439) } }
+  leap_day = date("2028-02-29")
+  expect days(site_at(0.0, 0.0, clock), [], leap_day, leap_day)[0].minutes == 1440
+}
