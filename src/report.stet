@@ -1,0 +1,108 @@
+// Lays the calendar out as text, with a table for each month.
+import time
+import ./calendar { Day, Year }
+import ./daylight_saving { weekday_names }
+import ./dimming { Period, Power }
+import ./lamps { Event }
+import ./local_time { Instant, LocalClock, Offset, date_of, format_time, time_of }
+import ./timeline { Site }
+
+pub fn text(site: Site, periods: [Period], year: Year) -> Text {
+  days = calendar.year(site, periods, year)
+  var report = heading(site, periods, year)
+  for month in days.chunks_by(day => day.date.month) {
+    name = time.month_names[month[0].date.month - 1]
+    report.add("\n{name} {year}\n")
+    report.add(columns("Date", "Offset", "Lit", "Begins", "Events"))
+    for day in month { report.add(row(day)) }
+    report.add("Lit in {name}: {total_lit(month)}\n")
+  }
+
+  report + "\nLit in {year}: {total_lit(days)}\n"
+}
+
+// Repeats the settings, so that a printed calendar can be checked and a wrong sign stands out.
+fn heading(site: Site, periods: [Period], year: Year) -> Text {
+  (latitude, longitude) = (site.place.latitude, site.place.longitude)
+  dimming = if periods.is_empty() { "none" } else { periods.map(period => "{period}").join(", ") }
+  """
+    Streetlight calendar for {year}
+
+    Place    {angle(latitude, "north", "south")}, {angle(longitude, "east", "west")}
+    On       as the sun's center sinks below {site.thresholds.on} degrees
+    Off      as it rises to {site.thresholds.off} degrees
+    Dimming  {dimming}
+    Clocks   {clock_changes(site.clock, year).join("\n         ")}
+
+    Times are local, to the nearest minute. The sun's elevation leaves out refraction and is good to
+    about 0.01 degrees: seconds in most places, but many minutes where it grazes a threshold.
+
+    """
+}
+
+fn angle(degrees: F64, positive: Str, negative: Str) -> Text {
+  "{degrees.abs()} degrees {if degrees < 0.0 { negative } else { positive }}"
+}
+
+fn clock_changes(clock: LocalClock, year: Year) -> List<Text> {
+  var lines = List<Text>()
+  for change in clock.changes {
+    before = clock.offset_at(change.at - 1)
+    if [before, change.offset].any(offset => date_of(change.at + offset.minutes).year == year) {
+      lines.push("{timestamp(change.at, before)} becomes {timestamp(change.at, change.offset)}")
+    }
+  }
+
+  if lines.is_empty() { ["UTC{clock.first} all year"] } else { lines }
+}
+
+fn timestamp(at: Instant, offset: Offset) -> Text {
+  reading = at + offset.minutes
+  "{date_of(reading)} {format_time(time_of(reading))}{offset}"
+}
+
+fn columns(date: Str, offset: Str, lit: Str, begins: Str, events: Str) -> Text {
+  "{date.pad_end(14)}  {offset.pad_end(7)}  {lit.pad_start(6)}  {begins.pad_start(6)}  {events}\n"
+}
+
+fn row(day: Day) -> Text {
+  schedule = day.schedule
+  var events = schedule.events.map(event => "{when(event, day)} {action(event)}")
+  if schedule.lit_minutes == day.minutes { events.insert(0, "on all day") }
+  if schedule.lit_minutes == 0 { events.insert(0, "off all day") }
+
+  columns(
+    "{day.date} {weekday_names[day.date.weekday() - 1].first_bytes(3)}",
+    if day.offsets is [only] { "{only}" } else { "changes" },
+    hours(schedule.lit_minutes),
+    if schedule.opening_power == 0 { "off" } else { "{schedule.opening_power}%" },
+    events.join(", "),
+  )
+}
+
+// A time leaves out only what its row already says. It needs a date of its own if the clocks have
+// gone back across midnight.
+fn when(event: Event, day: Day) -> Text {
+  reading = event.at + event.offset.minutes
+  if date_of(reading) != day.date { return timestamp(event.at, event.offset) }
+  clock_time = format_time(time_of(reading))
+  if day.offsets.size == 1 { clock_time } else { "{clock_time}{event.offset}" }
+}
+
+table change_of_power(before: Power, after: Power) -> Text {
+  _ | 0 => "off"
+  0 | _ => "on at {after}%"
+  _ | _ => "{if after < before { "down" } else { "up" }} to {after}%"
+}
+
+fn action(event: Event) -> Text {
+  change = change_of_power(event.before, event.after)
+  if event.due is some(due) and due != event.at + event.offset.minutes {
+    "{change} (for the skipped {format_time(time_of(due))})"
+  } else {
+    change
+  }
+}
+
+fn total_lit(days: [Day]) -> Text { hours(days.sum(day => day.schedule.lit_minutes)) }
+fn hours(minutes: Int) -> Text { "{minutes / 60}h{(minutes % 60).zero_pad(2)}m" }
