@@ -1,0 +1,217 @@
+// Reads a printed calendar as an engineer would, and compares each minute of the year with a plain
+// model. The model takes its clock from the tz database, and shares only `sun.elevation` with the
+// program.
+import time
+import tzdata
+import zone { LocalTime, Zone }
+import server/scenarios { run_command }
+import ./main
+import ./sun
+
+data Town {
+  zone: Text,
+  year: time.Year,
+  latitude: sun.Latitude,
+  longitude: sun.Longitude,
+  on: F64,
+  off: F64,
+  // The arguments that describe `zone`.
+  clock: Text,
+  // Each has a start, an end and a power.
+  periods: List<(Text, Text, Int)>,
+}
+
+fn minute_of(moment: Moment) -> Int { moment.seconds().floor_div(60) }
+fn next_day(date: time.Date) -> time.Date { date.plus_days(1) else panic("that's a date") }
+
+// A repeated time counts the first time, and a skipped one counts at the jump.
+fn first_reached(clocks: Zone, date: time.Date, clock_time: Str) -> Int {
+  wall = LocalTime { date, time: time.TimeOfDay.parse(clock_time) else panic("that's a time") }
+  minute_of(match clocks.to_moment(wall) {
+    :unique(moment) | :ambiguous(moment, _) => moment
+    :skipped(earlier, _) => clocks.next_change(earlier) else panic("the clocks jump")
+  })
+}
+
+// Returns the power for each minute from `start` until `end`.
+fn expected_powers(town: Town, clocks: Zone, start: Int, end: Int) -> List<Int> {
+  place = sun.Place { latitude: town.latitude, longitude: town.longitude }
+  var powers = List<Int>(), is_lit = false, before: F64 = 0.0
+
+  // Half a year is long enough for the sun to leave twilight, even at a pole.
+  for at in start - 183 * 1440..end {
+    now = sun.elevation(place, Moment.from_seconds(at * 60 + 30))
+    if now < town.on <= before or now < min(town.on, town.off) { is_lit = true }
+    if before < town.off <= now or now >= max(town.on, town.off) { is_lit = false }
+    if at >= start {
+      powers.push(if is_lit { 100 } else { 0 })
+    }
+
+    before = now
+  }
+
+  eve = time.Date { year: town.year - 1, month: 12, day: 31 }
+  for date in eve.through(time.Date { ..eve, year: town.year }) {
+    for (first, last, power) in town.periods {
+      begins = first_reached(clocks, date, first)
+      ends = first_reached(clocks, if last < first { next_day(date) } else { date }, last)
+      for at in max(begins, start)..min(ends, end) {
+        powers[at - start] = min(powers[at - start], power)
+      }
+    }
+  }
+
+  powers
+}
+
+fn word(text: Str, index: Int) -> Str { text.words().get(index) else panic("a word is missing") }
+fn hours(minutes: Int) -> Text { "{minutes / 60}h{(minutes % 60).zero_pad(2)}m" }
+
+// Returns the number before a percent sign, or 0 for "off".
+fn read_power(text: Str) -> Int {
+  percent = text.words().first_where(each => each.ends_with("%")) else return 0
+  percent.trim_suffix("%").to_int() else panic("that's a number")
+}
+
+// Returns each event's instant and power, from nothing but the row's text.
+fn read_events(row: Str) -> List<(Int, Int)> {
+  var events = List<(Int, Int)>()
+  for event in row[41..].split_text(", ") {
+    if event.ends_with("all day") { continue }
+    stamp = if word(event, 0).size == 10 {
+      "{word(event, 0)}T{word(event, 1)}"
+    } else {
+      "{word(row, 0)}T{word(event, 0)}"
+    }
+
+    offset = if stamp.size > 16 { stamp[16..] } else { word(row, 2) }
+    at = time.parse("{stamp[..16]}:00{offset}") else panic("an ambiguous time: {event}")
+    events.push((minute_of(at), read_power(event)))
+  }
+
+  events
+}
+
+fn check_calendar(town: Town, calendar: Str) {
+  clocks = tzdata.load(town.zone) else panic("that's a zone")
+  new_year = time.Date { year: town.year, month: 1, day: 1 }
+  dates = new_year.through(time.Date { year: town.year, month: 12, day: 31 })
+  start = minute_of(clocks.start_of_day(new_year)) - 1
+  end = minute_of(clocks.start_of_day(next_day(dates[dates.size - 1])))
+  expected = expected_powers(town, clocks, start, end)
+
+  rows = calendar.lines().filter(line => line.starts_with("{town.year}-"))
+  expect rows.map(row => "{word(row, 0)}") == dates.map(date => "{date}")
+
+  var power = expected[0], monthly = [0; 12]
+  for index, date in dates {
+    row = rows[index]
+    expect read_power(word(row, 4)) == power
+
+    events = read_events(row)
+    var obeyed = 0, lit = 0
+    for at in minute_of(clocks.start_of_day(date))..minute_of(clocks.start_of_day(next_day(date))) {
+      while events.get(obeyed) is some((event_at, new_power)) and event_at == at {
+        expect new_power != power  // An event that's listed twice would change nothing.
+        power = new_power
+        obeyed += 1
+      }
+
+      expect (at, power) == (at, expected[at - start])
+      if power > 0 { lit += 1 }
+    }
+
+    expect obeyed == events.size
+    expect word(row, 3) == hours(lit)
+    monthly[date.month - 1] += lit
+  }
+
+  for index, name in time.month_names {
+    expect calendar.contains("\nLit in {name}: {hours(monthly[index])}\n")
+  }
+
+  expect calendar.ends_with("\nLit in {town.year}: {hours(monthly.sum())}\n")
+}
+
+fn check(town: Town) {
+  arguments = "--year {town.year} --latitude {town.latitude} --longitude {town.longitude}"
+    + " --on {town.on} --off {town.off} {town.clock}"
+    + town.periods.map(((first, last, power)) => " --dim {first}-{last}={power}").join("")
+  scenarios.run(main.main, autostart: false, () => {
+    check_calendar(town, run_command(arguments).stdout)
+  })
+}
+
+test "Longyearbyen, with polar days and nights, and dimming in the hour that changes"
+    with scenarios {
+  set_time_limit(120s)
+  check(Town {
+    zone: "Arctic/Longyearbyen",
+    year: 2024,
+    latitude: 78.22,
+    longitude: 15.63,
+    on: -6.0,
+    off: -2.0,
+    clock: "--utc-offset +01:00 --dst-start 'last Sun Mar 02:00' --dst-end 'last Sun Oct 03:00'",
+    periods: [("23:00", "05:00", 50), ("02:15", "02:45", 30), ("11:00", "13:00", 80)],
+  })
+}
+
+test "Troll, where clocks move two hours and lamps go on at a higher sun than off" with scenarios {
+  set_time_limit(120s)
+  check(Town {
+    zone: "Antarctica/Troll",
+    year: 2025,
+    latitude: -72.01,
+    longitude: 2.53,
+    on: -2.0,
+    off: -6.0,
+    clock: "--utc-offset +00:00 --dst-start 'last Sun Mar 01:00' --dst-end 'last Sun Oct 03:00'"
+      + " --dst-shift 120",
+    periods: [("22:00", "02:30", 60), ("01:30", "04:00", 0)],
+  })
+}
+
+test "Santiago, where clocks change at midnight and summer spans New Year" with scenarios {
+  set_time_limit(120s)
+  check(Town {
+    zone: "America/Santiago",
+    year: 2025,
+    latitude: -33.45,
+    longitude: -70.67,
+    on: -0.833,
+    off: -0.833,
+    clock: "--utc-offset -04:00 --dst-start 'first Sat Sep 24:00' --dst-end 'first Sat Apr 24:00'",
+    periods: [("23:30", "00:30", 70), ("00:00", "07:00", 40)],
+  })
+}
+
+test "St John's in 2009, with lamps that go on after the clocks go back across midnight"
+    with scenarios {
+  set_time_limit(120s)
+  check(Town {
+    zone: "America/St_Johns",
+    year: 2009,
+    latitude: 47.56,
+    longitude: -52.71,
+    on: -56.0,
+    off: -4.0,
+    clock: "--utc-offset -03:30 --dst-start 'second Sun Mar 00:01' --dst-end 'first Sun Nov 00:01'",
+    periods: [("23:15", "00:30", 50)],
+  })
+}
+
+test "from pole to pole, with a clock that's far from the sun's time" with scenarios {
+  set_time_limit(120s)
+  (on, off) = each((-4.0, -4.0), (-23.0, -2.0), (-2.0, -23.0))
+  check(Town {
+    zone: "Asia/Kathmandu",
+    year: 2028,
+    latitude: each(-90.0, -63.0, 0.0, 85.0, 89.8),
+    longitude: -120.0,
+    on,
+    off,
+    clock: "--utc-offset +05:45",
+    periods: [("23:00", "05:00", 50)],
+  })
+}
