@@ -3,7 +3,7 @@ import time
 import ./dimming { Period }
 import ./lamps { Schedule }
 import ./local_time { Offset, midnight, minutes_per_day }
-import ./timeline { Minute, Site }
+import ./timeline { Minute, Site, is_unbroken }
 
 // The years for which the sun's position has been checked.
 pub type Year = Int where 1800 <= it <= 2200, "has to be from 1800 to 2200"
@@ -26,6 +26,8 @@ fn days(site: Site, periods: [Period], first: time.Date, last: time.Date) -> Lis
 // A day begins when the timer reaches its midnight, so it begins just once, even if the clock skips
 // that time or goes back across it.
 fn day_of(date: time.Date, minutes: [Minute], periods: [Period]) -> Day {
+  proved require is_unbroken(minutes)
+
   start = minutes.partition_point(minute => minute.timer < midnight(date))
   end = minutes.partition_point(minute => minute.timer < midnight(date) + minutes_per_day)
   with_previous = minutes[start - 1..end]

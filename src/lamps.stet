@@ -1,7 +1,7 @@
 // What the lamps do over a run of minutes: the sun switches them, and the timer dims them.
 import ./dimming { Period, Power, allowed_power }
 import ./local_time { Instant, Offset, Reading }
-import ./timeline { Minute }
+import ./timeline { Minute, is_unbroken }
 
 // The power changes from `before` to `after`. `due` is the reading that a dimming event was set
 // for, which the clock may have skipped, and is none if the sun is the cause.
@@ -13,8 +13,44 @@ fn power_in(minute: Minute, periods: [Period]) -> Power {
   if minute.is_night { allowed_power(periods, minute.timer) } else { 0 }
 }
 
+// The power that someone would have at `at` by obeying the events in the order listed.
+spec fn obeyed(opening_power: Int, events: [Event], at: Int) -> Int {
+  last = events.last() else return opening_power
+  if last.at <= at { last.after } else { obeyed(opening_power, events[..events.size - 1], at) }
+}
+
+spec fn times_listed(events: [Event], due: Int) -> Int { events.count(event => event.due == due) }
+
+// The timer passes `due` in the night between these minutes, and the allowed power changes there.
+spec fn falls_due(previous: Minute, now: Minute, periods: [Period], due: Int) -> Bool {
+  previous.is_night
+    and now.is_night
+    and previous.timer < due <= now.timer
+    and allowed_power(periods, due - 1) != allowed_power(periods, due)
+}
+
+// Either the sun has switched the lamps or dimming has fallen due, and by day they only go off.
+spec fn is_caused(event: Event, previous: Minute, now: Minute, periods: [Period]) -> Bool {
+  has_cause = match event.due {
+    some(due) => falls_due(previous, now, periods, due)
+    none => previous.is_night != now.is_night
+  }
+
+  has_cause
+    and event.at == now.at
+    and event.offset == now.offset
+    and (now.is_night or event.after == 0)
+}
+
 // Returns the events at the start of `now`. There's more than one only if the clock jumps.
 fn events_between(previous: Minute, now: Minute, periods: [Period]) -> List<Event> {
+  require previous.timer <= now.timer
+  claim every event in result { is_caused(event, previous, now, periods) }
+  claim (result.last()?.after else power_in(previous, periods)) == power_in(now, periods)
+  claim every due in previous.timer + 1..=now.timer {
+    times_listed(result, due) == if falls_due(previous, now, periods, due) { 1 } else { 0 }
+  }
+
   var events = List<Event>()
   if previous.is_night != now.is_night {
     (before, after) = (power_in(previous, periods), power_in(now, periods))
@@ -23,6 +59,17 @@ fn events_between(previous: Minute, now: Minute, periods: [Period]) -> List<Even
     }
   } else if now.is_night {
     for due in previous.timer + 1..now.timer + 1 {
+      invariant every event in events {
+        is_caused(event, previous, now, periods) and event.due is some(listed) and listed < due
+      }
+
+      invariant (events.last()?.after else power_in(previous, periods))
+        == allowed_power(periods, due - 1)
+      invariant every passed in previous.timer + 1..due {
+        times_listed(events, passed)
+          == if falls_due(previous, now, periods, passed) { 1 } else { 0 }
+      }
+
       (before, after) = (allowed_power(periods, due - 1), allowed_power(periods, due))
       if before != after {
         events.push(Event { at: now.at, offset: now.offset, before, after, due })
@@ -33,15 +80,79 @@ fn events_between(previous: Minute, now: Minute, periods: [Period]) -> List<Even
   events
 }
 
+// The event is at one of the minutes, and has a cause there.
+spec fn is_called_for(event: Event, minutes: [Minute], periods: [Period]) -> Bool {
+  i = event.at - minutes[0].at
+  1 <= i < minutes.size and is_caused(event, minutes[i - 1], minutes[i], periods)
+}
+
+proof fn obeying_more(opening_power: Int, events: [Event], more: [Event], now: Int, at: Int) {
+  require every event in more { event.at == now }
+  claim obeyed(opening_power, events + more, at)
+    == if now <= at and more.last() is some(last) {
+      last.after
+    } else {
+      obeyed(opening_power, events, at)
+    }
+
+  if more.size > 0 {
+    obeying_more(opening_power, events, more[..more.size - 1], now, at)
+  }
+}
+
 // `minutes[0]` is the minute before the schedule begins, and only gives its opening power.
 pub fn schedule(minutes: [Minute], periods: [Period]) -> Schedule {
   require minutes.size > 0
+  proved require is_unbroken(minutes)
 
+  // Obeying the events gives the allowed power all night, and none by day.
+  claim every minute in minutes {
+    obeyed(result.opening_power, result.events, minute.at)
+      == if minute.is_night { allowed_power(periods, minute.timer) } else { 0 }
+  }
+
+  claim result.lit_minutes
+    == minutes[1..].count(minute => obeyed(result.opening_power, result.events, minute.at) > 0)
+  claim every event in result.events { is_called_for(event, minutes, periods) }
+
+  // A dimming event happens exactly once, however the timer jumps or waits.
+  claim every i in 1..minutes.size {
+    every due in minutes[i - 1].timer + 1..=minutes[i].timer {
+      if falls_due(minutes[i - 1], minutes[i], periods, due) {
+        times_listed(result.events, due) == 1
+      }
+    }
+  }
+
+  opening_power = power_in(minutes[0], periods)
   var events = List<Event>(), lit_minutes = 0
   for i in 1..minutes.size {
-    events.append(events_between(minutes[i - 1], minutes[i], periods))
+    invariant every j in 0..minutes.size {
+      obeyed(opening_power, events, minutes[j].at) == power_in(minutes[min(j, i - 1)], periods)
+    }
+
+    invariant lit_minutes == minutes[1..i].count(minute => power_in(minute, periods) > 0)
+    invariant every event in events { is_called_for(event, minutes, periods) }
+    invariant every event in events {
+      if event.due is some(due) { due <= minutes[i - 1].timer }
+    }
+
+    invariant every j in 1..i {
+      every due in minutes[j - 1].timer + 1..=minutes[j].timer {
+        if falls_due(minutes[j - 1], minutes[j], periods, due) { times_listed(events, due) == 1 }
+      }
+    }
+
+    more = events_between(minutes[i - 1], minutes[i], periods)
+    prove every j in 0..minutes.size {
+      obeyed(opening_power, events + more, minutes[j].at) == power_in(minutes[min(j, i)], periods)
+    } by {
+      obeying_more(opening_power, events, more, minutes[i].at, minutes[j].at)
+    }
+
+    events.append(more)
     if power_in(minutes[i], periods) > 0 { lit_minutes += 1 }
   }
 
-  Schedule { opening_power: power_in(minutes[0], periods), events, lit_minutes }
+  Schedule { opening_power, events, lit_minutes }
 }
