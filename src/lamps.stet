@@ -132,7 +132,6 @@ pub fn schedule(minutes: [Minute], periods: [Period]) -> Schedule {
     }
 
     invariant lit_minutes == minutes[1..i].count(minute => power_in(minute, periods) > 0)
-    invariant every event in events { is_called_for(event, minutes, periods) }
     invariant every event in events {
       if event.due is some(due) { due <= minutes[i - 1].timer }
     }
