@@ -21,3 +21,17 @@
 5. When clocks change, an event in the repeated or skipped hour happens exactly once.
 6. Every printed time names exactly one instant.
 7. The hours lit are what I'd get by following the events, with no minute lost or counted twice.
+
+## Other rules
+
+- A day begins when the clock first reaches or passes its midnight. If clocks then go back across
+  midnight, the repeated time belongs to the new day, and an event in it is printed with its date.
+- Only changes of power are listed. So a dimming period's start or end isn't, if it's by day or
+  under a deeper period. If the sun switches the lamps in the same minute, only that is listed.
+- The year begins in the state that the sun left, looking back up to a year. If the sun was between
+  the thresholds all that time, lamps are on if it's below the one for on.
+- A dimming period can't start at 24:00, or start and end at the same time. All day is 00:00-24:00.
+- Offsets, with or without daylight saving, are whole minutes and under 24 hours from universal time.
+- Daylight saving rules are taken to hold in the years before and after too. So 29 February is
+  refused, and so are rules that put two changes less than a day apart in any of the three years.
+- Only `--dim` may be given more than once.
