@@ -41,9 +41,9 @@ The exit code is 2 for a mistake in the options, and 3 if the calendar couldn't 
 
 It comes from the low-accuracy method in Meeus's *Astronomical Algorithms*, which is good to about
 0.01 degrees. That's seconds in most places, but can be many minutes where the sun only grazes a
-threshold, and about 40 minutes at a pole. Elevations are of the sun's center over a level horizon,
-with no allowance for refraction, hills or weather. Times are rounded to the nearest minute, so a
-crossing that's undone within a minute may not be listed.
+threshold, and half an hour or more at a pole. Elevations are of the sun's center over a level
+horizon, with no allowance for refraction, hills or weather. Times are rounded to the nearest
+minute, so a crossing that's undone within a minute may not be listed.
 
 ## What's proved and what's tested
 
