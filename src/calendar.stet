@@ -16,6 +16,8 @@ pub fn year(site: Site, periods: [Period], year: Year) -> List<Day> {
 }
 
 fn days(site: Site, periods: [Period], first: time.Date, last: time.Date) -> List<Day> {
+  require first <= last
+
   // A reading is within a day of its instant. The second day of margin covers the end of `last`,
   // and lets the timer see the whole of any repeated hour before `first`.
   margin = 2 * minutes_per_day
