@@ -3,7 +3,7 @@
 // Looking at every minute takes a fraction of a second for a year. Unlike a formula for the times
 // of dusk and dawn, it needs no special case for a day that has none, or one, or three.
 import ./local_time { Instant, LocalClock, Offset, Reading, minutes_per_day }
-import ./photocell { Photocell, Thresholds }
+import ./photocell { Photocell, Thresholds, is_night_after }
 import ./sun { Elevation, Place }
 
 pub data Site { place: Place, thresholds: Thresholds, clock: LocalClock }
@@ -41,14 +41,16 @@ pub spec fn is_unbroken(minutes: [Minute]) -> Bool {
   }
 }
 
-// It's night under a low sun and day under a high one, and that changes only at a crossing.
+// It's night under a low sun and day under a high one. That changes only at a crossing, and each
+// threshold switches the lamps its own way.
 spec fn follows_the_sun(minutes: [Minute], thresholds: Thresholds) -> Bool {
   every i in 0..minutes.size {
-    sky = thresholds.sky(minutes[i].sun)
-    (if sky is :dark { minutes[i].is_night })
-      and (if sky is :bright { not minutes[i].is_night })
-      and if i > 0 and sky == thresholds.sky(minutes[i - 1].sun) {
-        minutes[i].is_night == minutes[i - 1].is_night
+    now = minutes[i]
+    (if now.sun < thresholds.on and now.sun < thresholds.off { now.is_night })
+      and (if now.sun >= thresholds.on and now.sun >= thresholds.off { not now.is_night })
+      and if i > 0 {
+        now.is_night
+          == is_night_after(thresholds, minutes[i - 1].is_night, minutes[i - 1].sun, now.sun)
       }
   }
 }
