@@ -65,6 +65,26 @@ pub data Change { at: Instant, offset: Offset }
 pub data LocalClock { first: Offset, changes: List<Change> = [] }
   where every i in 1..changes.size { changes[i - 1].at < changes[i].at }
 
+// The offset that the latest change at or before `at` has left.
+spec fn offset_after(first: Offset, changes: [Change], at: Int) -> Offset {
+  claim if every change in changes { at < change.at } { result == first }
+  claim every i, change in changes {
+    if change.at <= at and every later in i + 1..changes.size { at < changes[later].at } {
+      result == change.offset
+    }
+  }
+
+  last = changes.last() else return first
+  if last.at <= at { last.offset } else { offset_after(first, changes[..changes.size - 1], at) }
+}
+
+// What the clock shows at an instant.
+pub spec fn LocalClock.reading_at(self, at: Int) -> Int {
+  at + offset_after(@first, @changes, at).minutes
+}
+
 pub fn LocalClock.offset_at(self, at: Instant) -> Offset {
+  claim at + result.minutes == @reading_at(at)
+
   @changes.last_where(change => change.at <= at)?.offset else @first
 }

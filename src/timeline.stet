@@ -55,10 +55,25 @@ spec fn follows_the_sun(minutes: [Minute], thresholds: Thresholds) -> Bool {
   }
 }
 
+// Each minute has the clock's offset, and its timer is the latest reading since the first minute.
+pub spec fn follows_the_clock(minutes: [Minute], clock: LocalClock) -> Bool {
+  every i in 0..minutes.size {
+    reading = clock.reading_at(minutes[i].at)
+    minutes[i].at + minutes[i].offset.minutes == reading
+      and minutes[i].timer == if i == 0 { reading } else { max(minutes[i - 1].timer, reading) }
+  }
+}
+
 // Lists the minutes from `start` until just before `end`. The timer is set by the clock at `start`.
 pub fn minutes(site: Site, start: Instant, end: Instant) -> List<Minute> {
   require start <= end
   claim result.size == end - start and is_unbroken(result)
+  claim every i, minute in result { minute.at == start + i }
+  claim follows_the_clock(result, site.clock)
+  claim every minute in result {
+    identical(minute.sun, sun.elevation(site.place, Moment.from_seconds(minute.at * 60 + 30)))
+  }
+
   claim follows_the_sun(result, site.thresholds)
 
   var found = List<Minute>(), photocell = photocell_at(site, start)
@@ -70,6 +85,9 @@ pub fn minutes(site: Site, start: Instant, end: Instant) -> List<Minute> {
       identical(last.sun, photocell.elevation) and last.is_night == photocell.is_night
     }
 
+    invariant timer == (found.last()?.timer else site.clock.reading_at(start))
+    invariant follows_the_clock(found, site.clock)
+    invariant every minute in found { identical(minute.sun, elevation_in(site.place, minute.at)) }
     invariant is_unbroken(found) and follows_the_sun(found, site.thresholds)
 
     offset = site.clock.offset_at(at)
