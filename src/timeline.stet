@@ -17,20 +17,58 @@ fn elevation_in(place: Place, minute: Instant) -> Elevation {
   sun.elevation(place, Moment.from_seconds(minute * 60 + 30))
 }
 
+// The sun is between the thresholds in every minute from `first` to `last`.
+spec fn is_twilight(site: Site, first: Int, last: Int) -> Bool {
+  every at: Instant {
+    if first <= at <= last {
+      elevation = elevation_in(site.place, at)
+      (elevation < site.thresholds.on) != (elevation < site.thresholds.off)
+    }
+  }
+}
+
+// A twilight that came from the dark is night until the sun is up to `off`. One that came from the
+// day, or that has lasted a year, is night if the sun is below `on`.
+spec fn remembers_twilight(site: Site, at: Int, elevation: F64, is_night: Bool) -> Bool {
+  (on, off) = (site.thresholds.on, site.thresholds.off)
+  a_year_before = at - 366 * 1440
+  (if is_twilight(site, a_year_before, at) { is_night == (elevation < on) })
+    and every before: Instant {
+      if a_year_before <= before < at and is_twilight(site, before + 1, at) {
+        then = elevation_in(site.place, before)
+        (if then < on and then < off { is_night == (elevation < off) })
+          and if then >= on and then >= off { is_night == (elevation < on) }
+      }
+    }
+}
+
 // In twilight, whether it's night depends on how twilight began, and near a pole that may have been
 // months ago. If a whole year is twilight, the sun never leaves it.
 fn photocell_at(site: Site, at: Instant) -> Photocell {
   claim identical(result.thresholds, site.thresholds)
+  claim identical(result.elevation, elevation_in(site.place, at))
+  claim remembers_twilight(site, at, result.elevation, result.is_night)
 
   a_year_before = at - 366 * minutes_per_day
   var start = at
   while start > a_year_before
       and site.thresholds.sky(elevation_in(site.place, start)) is :twilight {
+    invariant a_year_before <= start <= at and is_twilight(site, start + 1, at)
+
     start -= 1
   }
 
   var photocell = Photocell(site.thresholds, elevation_in(site.place, start))
-  for minute in start + 1..=at { photocell.see(elevation_in(site.place, minute)) }
+  spec is_from_dark = site.thresholds.sky(photocell.elevation) is :dark
+  for minute in start + 1..at + 1 {
+    invariant identical(photocell.thresholds, site.thresholds)
+    invariant identical(photocell.elevation, elevation_in(site.place, minute - 1))
+    invariant photocell.is_night
+      == (photocell.elevation < if is_from_dark { site.thresholds.off } else { site.thresholds.on })
+
+    photocell.see(elevation_in(site.place, minute))
+  }
+
   photocell
 }
 
@@ -75,14 +113,22 @@ pub fn minutes(site: Site, start: Instant, end: Instant) -> List<Minute> {
   }
 
   claim follows_the_sun(result, site.thresholds)
+  claim if result is [first, ..] { remembers_twilight(site, start, first.sun, first.is_night) }
 
   var found = List<Minute>(), photocell = photocell_at(site, start)
+  spec opening = photocell
   var timer = start + site.clock.offset_at(start).minutes
   for at in start..end {
     invariant found.size == at - start and identical(photocell.thresholds, site.thresholds)
     invariant every i, minute in found { minute.at == start + i and minute.timer <= timer }
     invariant if found.last() is some(last) {
       identical(last.sun, photocell.elevation) and last.is_night == photocell.is_night
+    }
+
+    invariant if found.size == 0 {
+      identical(photocell, opening)
+    } else {
+      identical(found[0].sun, opening.elevation) and found[0].is_night == opening.is_night
     }
 
     invariant timer == (found.last()?.timer else site.clock.reading_at(start))
