@@ -29,24 +29,59 @@ spec fn falls_due(previous: Minute, now: Minute, periods: [Period], due: Int) ->
     and allowed_power(periods, due - 1) != allowed_power(periods, due)
 }
 
-// Either the sun has switched the lamps or dimming has fallen due, and by day they only go off.
+// The allowed power at night, and none by day.
+spec fn wanted_power(minute: Minute, periods: [Period]) -> Int {
+  if minute.is_night { allowed_power(periods, minute.timer) } else { 0 }
+}
+
+// Either the sun has switched the lamps or dimming has fallen due, and by day they only go off. The
+// event has the powers on either side of that, which differ.
 spec fn is_caused(event: Event, previous: Minute, now: Minute, periods: [Period]) -> Bool {
   has_cause = match event.due {
     some(due) => falls_due(previous, now, periods, due)
+      and event.before == allowed_power(periods, due - 1)
+      and event.after == allowed_power(periods, due)
     none => previous.is_night != now.is_night
+      and event.before == wanted_power(previous, periods)
+      and event.after == wanted_power(now, periods)
   }
 
   has_cause
+    and event.before != event.after
     and event.at == now.at
     and event.offset == now.offset
     and (now.is_night or event.after == 0)
+}
+
+spec fn closing_power(opening_power: Int, events: [Event]) -> Int {
+  events.last()?.after else opening_power
+}
+
+// Each event begins at the power that the one before it left.
+spec fn is_chained(opening_power: Int, events: [Event]) -> Bool {
+  every i, event in events {
+    event.before == if i == 0 { opening_power } else { events[i - 1].after }
+  }
+}
+
+// Only dimming events that the clock has jumped over share an instant.
+spec fn comes_before(a: Event, b: Event) -> Bool {
+  a.at < b.at or (a.at == b.at and a.due is some(first) and b.due is some(next) and first < next)
+}
+
+// The events are in the order in which they happen, and none is there twice.
+spec fn is_in_order(events: [Event]) -> Bool {
+  every j in 0..events.size {
+    every i in 0..j { comes_before(events[i], events[j]) }
+  }
 }
 
 // Returns the events at the start of `now`. There's more than one only if the clock jumps.
 fn events_between(previous: Minute, now: Minute, periods: [Period]) -> List<Event> {
   require previous.timer <= now.timer
   claim every event in result { is_caused(event, previous, now, periods) }
-  claim (result.last()?.after else power_in(previous, periods)) == power_in(now, periods)
+  claim is_in_order(result) and is_chained(power_in(previous, periods), result)
+  claim closing_power(power_in(previous, periods), result) == power_in(now, periods)
   claim every due in previous.timer + 1..=now.timer {
     times_listed(result, due) == if falls_due(previous, now, periods, due) { 1 } else { 0 }
   }
@@ -63,7 +98,8 @@ fn events_between(previous: Minute, now: Minute, periods: [Period]) -> List<Even
         is_caused(event, previous, now, periods) and event.due is some(listed) and listed < due
       }
 
-      invariant (events.last()?.after else power_in(previous, periods))
+      invariant is_in_order(events) and is_chained(power_in(previous, periods), events)
+      invariant closing_power(power_in(previous, periods), events)
         == allowed_power(periods, due - 1)
       invariant every passed in previous.timer + 1..due {
         times_listed(events, passed)
@@ -114,6 +150,7 @@ pub fn schedule(minutes: [Minute], periods: [Period]) -> Schedule {
   claim result.lit_minutes
     == minutes[1..].count(minute => obeyed(result.opening_power, result.events, minute.at) > 0)
   claim every event in result.events { is_called_for(event, minutes, periods) }
+  claim is_in_order(result.events) and is_chained(result.opening_power, result.events)
 
   // A dimming event happens exactly once, however the timer jumps or waits.
   claim every i in 1..minutes.size {
@@ -132,6 +169,9 @@ pub fn schedule(minutes: [Minute], periods: [Period]) -> Schedule {
     }
 
     invariant lit_minutes == minutes[1..i].count(minute => power_in(minute, periods) > 0)
+    invariant is_in_order(events) and is_chained(opening_power, events)
+    invariant closing_power(opening_power, events) == power_in(minutes[i - 1], periods)
+    invariant every event in events { event.at <= minutes[i - 1].at }
     invariant every event in events {
       if event.due is some(due) { due <= minutes[i - 1].timer }
     }
