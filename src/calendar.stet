@@ -2,33 +2,70 @@
 import time
 import ./dimming { Period }
 import ./lamps { Schedule }
-import ./local_time { Offset, midnight, minutes_per_day }
-import ./timeline { Minute, Site, is_unbroken }
+import ./local_time { Instant, LocalClock, Offset, midnight, minutes_per_day }
+import ./timeline { Minute, Site, is_unbroken, timer_passes }
 
 // The years for which the sun's position has been checked.
 pub type Year = Int where 1800 <= it <= 2200, "has to be from 1800 to 2200"
 
 // `offsets` has more than one if the clocks change, and then `minutes` may not be 24 hours.
-pub data Day { date: time.Date, minutes: Int, offsets: List<Offset>, schedule: Schedule }
+pub data Day {
+  date: time.Date,
+  start: Instant,
+  minutes: Int,
+  offsets: List<Offset>,
+  schedule: Schedule,
+}
+
+// The day lasts from when the clock first reaches its midnight until it first reaches the next.
+spec fn runs_to_midnight(day: Day, clock: LocalClock) -> Bool {
+  clock.first_reaches(time.epoch_day(day.date) * 1440, day.start)
+    and clock.first_reaches((time.epoch_day(day.date) + 1) * 1440, day.start + day.minutes)
+}
 
 pub fn year(site: Site, periods: [Period], year: Year) -> List<Day> {
+  spec new_year = time.Date { year, month: 1, day: 1 }
+  claim result.size == if time.is_leap_year(year) { 366 } else { 365 }
+  claim identical(result, days(site, periods, new_year, time.Date { year, month: 12, day: 31 }))
+
   days(site, periods, time.Date { year, month: 1, day: 1 }, time.Date { year, month: 12, day: 31 })
 }
 
 fn days(site: Site, periods: [Period], first: time.Date, last: time.Date) -> List<Day> {
   require first <= last
 
+  // Every date is there once, and no minute is lost or counted twice between one and the next.
+  claim result.size == time.epoch_day(last) - time.epoch_day(first) + 1
+  claim every i, day in result { time.epoch_day(day.date) == time.epoch_day(first) + i }
+  claim every day in result { runs_to_midnight(day, site.clock) }
+  claim every i in 1..result.size {
+    result[i].start == result[i - 1].start + result[i - 1].minutes
+  }
+
   // A reading is within a day of its instant. The second day of margin covers the end of `last`,
   // and lets the timer see the whole of any repeated hour before `first`.
   margin = 2 * minutes_per_day
   minutes = timeline.minutes(site, midnight(first) - margin, midnight(last) + margin)
-  first.through(last).map(date => day_of(date, minutes, periods))
+  proof time.epoch_day_is_monotonic(last, first)
+  found = first.through(last).map(date => day_of(date, minutes, periods))
+  prove every day in found { runs_to_midnight(day, site.clock) } by {
+    spec number = time.epoch_day(day.date)
+    timeline.timer_keeps_time(minutes, site.clock, number * 1440, day.start)
+    timeline.timer_keeps_time(minutes, site.clock, (number + 1) * 1440, day.start + day.minutes)
+  }
+
+  found
 }
 
 // A day begins when the timer reaches its midnight, so it begins just once, even if the clock skips
 // that time or goes back across it.
 fn day_of(date: time.Date, minutes: [Minute], periods: [Period]) -> Day {
   proved require is_unbroken(minutes)
+  proved require minutes.size > 0 and minutes[0].timer < midnight(date)
+  proved require minutes[minutes.size - 1].timer >= midnight(date) + 1440
+  claim result.date == date
+  claim timer_passes(minutes, time.epoch_day(date) * 1440, result.start)
+  claim timer_passes(minutes, (time.epoch_day(date) + 1) * 1440, result.start + result.minutes)
 
   start = minutes.partition_point(minute => minute.timer < midnight(date))
   end = minutes.partition_point(minute => minute.timer < midnight(date) + minutes_per_day)
@@ -36,5 +73,11 @@ fn day_of(date: time.Date, minutes: [Minute], periods: [Period]) -> Day {
 
   var offsets = with_previous.map(minute => minute.offset)
   offsets.dedup()
-  Day { date, minutes: end - start, offsets, schedule: lamps.schedule(with_previous, periods) }
+  Day {
+    date,
+    start: minutes[start].at,
+    minutes: end - start,
+    offsets,
+    schedule: lamps.schedule(with_previous, periods),
+  }
 }

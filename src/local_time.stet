@@ -26,7 +26,11 @@ pub fn format_time(minutes: TimeOfDay) -> Text {
   "{(minutes / 60).zero_pad(2)}:{(minutes % 60).zero_pad(2)}"
 }
 
-pub fn midnight(date: time.Date) -> Reading { date.day_number() * minutes_per_day }
+pub fn midnight(date: time.Date) -> Reading {
+  claim result == time.epoch_day(date) * 1440
+
+  date.day_number() * minutes_per_day
+}
 
 pub fn date_of(reading: Reading) -> time.Date {
   time.Date.from_day_number(reading.floor_div(minutes_per_day))
@@ -81,6 +85,13 @@ spec fn offset_after(first: Offset, changes: [Change], at: Int) -> Offset {
 // What the clock shows at an instant.
 pub spec fn LocalClock.reading_at(self, at: Int) -> Int {
   at + offset_after(@first, @changes, at).minutes
+}
+
+// `at` is the first instant ever at which the clock shows `reading` or a later one.
+pub spec fn LocalClock.first_reaches(self, reading: Int, at: Int) -> Bool {
+  @reading_at(at) >= reading and every earlier: Instant {
+    if earlier < at { @reading_at(earlier) < reading }
+  }
 }
 
 pub fn LocalClock.offset_at(self, at: Instant) -> Offset {

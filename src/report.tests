@@ -18,6 +18,7 @@ fn event(minute: Int, offset: Offset, before: Power, after: Power) -> Event {
 fn row_of(offsets: [Offset], opening_power: Power, events: [Event], lit_minutes: Int) -> Text {
   row(Day {
     date,
+    start: local_time.midnight(date) - offsets[0].minutes,
     minutes: 1440,
     offsets,
     schedule: Schedule { opening_power, events, lit_minutes },

@@ -102,6 +102,32 @@ pub spec fn follows_the_clock(minutes: [Minute], clock: LocalClock) -> Bool {
   }
 }
 
+// The timer gets to `reading`, or jumps over it, as the minute at `at` begins.
+pub spec fn timer_passes(minutes: [Minute], reading: Int, at: Int) -> Bool {
+  first = minutes.first() else return false
+  i = at - first.at
+  1 <= i < minutes.size and minutes[i - 1].timer < reading <= minutes[i].timer
+}
+
+// The timer passes a reading just when the clock first reaches it. That needs a day's run-up, since
+// the timer knows nothing of what the clock showed before the first minute.
+pub proof fn timer_keeps_time(minutes: [Minute], clock: LocalClock, reading: Int, at: Int) {
+  require is_unbroken(minutes) and follows_the_clock(minutes, clock)
+  require timer_passes(minutes, reading, at) and reading >= minutes[0].at + 1440
+  claim clock.first_reaches(reading, at)
+
+  prove every earlier: Instant {
+    if earlier < at { clock.reading_at(earlier) < reading }
+  } by {
+    spec j = earlier - minutes[0].at
+    if j >= 0 {
+      prove minutes[j].at == earlier
+      prove clock.reading_at(earlier) <= minutes[j].timer
+      prove minutes[j].timer <= minutes[at - minutes[0].at - 1].timer
+    }
+  }
+}
+
 // Lists the minutes from `start` until just before `end`. The timer is set by the clock at `start`.
 pub fn minutes(site: Site, start: Instant, end: Instant) -> List<Minute> {
   require start <= end
