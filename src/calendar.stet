@@ -1,7 +1,9 @@
 // Divides a year into local days, each with its schedule.
+part proofs/whole_year
+
 import time
 import ./dimming { Period }
-import ./lamps { Schedule }
+import ./lamps { Event, Schedule, are_right, closing_power, wanted_power }
 import ./local_time { Instant, LocalClock, Offset, midnight, minutes_per_day }
 import ./timeline { Minute, Site, is_unbroken, timer_passes }
 
@@ -23,6 +25,52 @@ spec fn runs_to_midnight(day: Day, clock: LocalClock) -> Bool {
     and clock.first_reaches((time.epoch_day(day.date) + 1) * 1440, day.start + day.minutes)
 }
 
+// The minutes from the start of `first` to the end of `last`, after the one that leads into them.
+spec fn minutes_of(minutes: [Minute], first: Day, last: Day) -> [Minute] {
+  zero = minutes.first()?.at else 0
+  (from, to) = (first.start - 1 - zero, last.start + last.minutes - zero)
+  if 0 <= from < to <= minutes.size { minutes[from..to] } else { [] }
+}
+
+// The events are right for these minutes, and each minute with any power counts once as lit.
+spec fn is_right(
+  opening_power: Int,
+  events: [Event],
+  lit_minutes: Int,
+  minutes: [Minute],
+  periods: [Period],
+) -> Bool {
+  opaque
+  are_right(opening_power, events, minutes, periods)
+    and lit_minutes == minutes[1..].count(minute => wanted_power(minute, periods) > 0)
+}
+
+spec fn is_right_alone(day: Day, minutes: [Minute], periods: [Period]) -> Bool {
+  opaque
+  schedule = day.schedule
+  own_minutes = minutes_of(minutes, day, day)
+  is_right(schedule.opening_power, schedule.events, schedule.lit_minutes, own_minutes, periods)
+}
+
+// The days are right when they're read as one list, so no event or lit minute is in two of them or
+// in none. Each begins at the power at which the last one ended.
+spec fn are_right_together(days: [Day], minutes: [Minute], periods: [Period]) -> Bool {
+  opaque
+  first = days.first() else return false
+  events = days.flat_map(day => day.schedule.events)
+  lit_minutes = days.sum(day => day.schedule.lit_minutes)
+  all_minutes = minutes_of(minutes, first, days[days.size - 1])
+  is_right(first.schedule.opening_power, events, lit_minutes, all_minutes, periods)
+    and every i in 1..days.size {
+      eve = days[i - 1].schedule
+      days[i].schedule.opening_power == closing_power(eve.opening_power, eve.events)
+    }
+}
+
+// A reading is within a day of its instant. The second day of margin covers the end of the last
+// day, and lets the timer see the whole of any repeated hour before the first.
+const margin = 2 * minutes_per_day
+
 pub fn year(site: Site, periods: [Period], year: Year) -> List<Day> {
   spec new_year = time.Date { year, month: 1, day: 1 }
   claim result.size == if time.is_leap_year(year) { 366 } else { 365 }
@@ -42,9 +90,10 @@ fn days(site: Site, periods: [Period], first: time.Date, last: time.Date) -> Lis
     result[i].start == result[i - 1].start + result[i - 1].minutes
   }
 
-  // A reading is within a day of its instant. The second day of margin covers the end of `last`,
-  // and lets the timer see the whole of any repeated hour before `first`.
-  margin = 2 * minutes_per_day
+  spec around = timeline.minutes(site, midnight(first) - margin, midnight(last) + margin)
+  claim every day in result { is_right_alone(day, around, periods) }
+  claim are_right_together(result, around, periods)
+
   minutes = timeline.minutes(site, midnight(first) - margin, midnight(last) + margin)
   proof time.epoch_day_is_monotonic(last, first)
   found = first.through(last).map(date => day_of(date, minutes, periods))
@@ -54,6 +103,7 @@ fn days(site: Site, periods: [Period], first: time.Date, last: time.Date) -> Lis
     timeline.timer_keeps_time(minutes, site.clock, (number + 1) * 1440, day.start + day.minutes)
   }
 
+  proof join_days(found, minutes, periods)
   found
 }
 
@@ -63,7 +113,7 @@ fn day_of(date: time.Date, minutes: [Minute], periods: [Period]) -> Day {
   proved require is_unbroken(minutes)
   proved require minutes.size > 0 and minutes[0].timer < midnight(date)
   proved require minutes[minutes.size - 1].timer >= midnight(date) + 1440
-  claim result.date == date
+  claim result.date == date and is_right_alone(result, minutes, periods)
   claim timer_passes(minutes, time.epoch_day(date) * 1440, result.start)
   claim timer_passes(minutes, (time.epoch_day(date) + 1) * 1440, result.start + result.minutes)
 

@@ -1,4 +1,6 @@
 // What the lamps do over a run of minutes: the sun switches them, and the timer dims them.
+part proofs/joining
+
 import ./dimming { Period, Power, allowed_power }
 import ./local_time { Instant, Offset, Reading }
 import ./timeline { Minute, is_unbroken }
@@ -30,7 +32,7 @@ spec fn falls_due(previous: Minute, now: Minute, periods: [Period], due: Int) ->
 }
 
 // The allowed power at night, and none by day.
-spec fn wanted_power(minute: Minute, periods: [Period]) -> Int {
+pub spec fn wanted_power(minute: Minute, periods: [Period]) -> Int {
   if minute.is_night { allowed_power(periods, minute.timer) } else { 0 }
 }
 
@@ -53,7 +55,7 @@ spec fn is_caused(event: Event, previous: Minute, now: Minute, periods: [Period]
     and (now.is_night or event.after == 0)
 }
 
-spec fn closing_power(opening_power: Int, events: [Event]) -> Int {
+pub spec fn closing_power(opening_power: Int, events: [Event]) -> Int {
   events.last()?.after else opening_power
 }
 
@@ -117,9 +119,47 @@ fn events_between(previous: Minute, now: Minute, periods: [Period]) -> List<Even
 }
 
 // The event is at one of the minutes, and has a cause there.
-spec fn is_called_for(event: Event, minutes: [Minute], periods: [Period]) -> Bool {
+pub spec fn is_called_for(event: Event, minutes: [Minute], periods: [Period]) -> Bool {
   i = event.at - minutes[0].at
   1 <= i < minutes.size and is_caused(event, minutes[i - 1], minutes[i], periods)
+}
+
+// Obeying the events gives the allowed power all night, and none by day.
+spec fn gives_wanted_power(
+  opening_power: Int,
+  events: [Event],
+  minutes: [Minute],
+  periods: [Period],
+) -> Bool {
+  every minute in minutes {
+    obeyed(opening_power, events, minute.at) == wanted_power(minute, periods)
+  }
+}
+
+// A dimming event happens exactly once, however the timer jumps or waits.
+spec fn lists_each_once(events: [Event], minutes: [Minute], periods: [Period]) -> Bool {
+  every i in 1..minutes.size {
+    every due in minutes[i - 1].timer + 1..=minutes[i].timer {
+      if falls_due(minutes[i - 1], minutes[i], periods, due) { times_listed(events, due) == 1 }
+    }
+  }
+}
+
+// All that has to hold of the events over a run of minutes, be it a day or a year.
+pub spec fn are_right(
+  opening_power: Int,
+  events: [Event],
+  minutes: [Minute],
+  periods: [Period],
+) -> Bool {
+  minutes.size > 0
+    and opening_power == wanted_power(minutes[0], periods)
+    and closing_power(opening_power, events) == wanted_power(minutes[minutes.size - 1], periods)
+    and gives_wanted_power(opening_power, events, minutes, periods)
+    and (every event in events { is_called_for(event, minutes, periods) })
+    and lists_each_once(events, minutes, periods)
+    and is_in_order(events)
+    and is_chained(opening_power, events)
 }
 
 proof fn obeying_more(opening_power: Int, events: [Event], more: [Event], now: Int, at: Int) {
@@ -141,25 +181,10 @@ pub fn schedule(minutes: [Minute], periods: [Period]) -> Schedule {
   require minutes.size > 0
   proved require is_unbroken(minutes)
 
-  // Obeying the events gives the allowed power all night, and none by day.
-  claim every minute in minutes {
-    obeyed(result.opening_power, result.events, minute.at)
-      == if minute.is_night { allowed_power(periods, minute.timer) } else { 0 }
-  }
-
+  claim are_right(result.opening_power, result.events, minutes, periods)
   claim result.lit_minutes
     == minutes[1..].count(minute => obeyed(result.opening_power, result.events, minute.at) > 0)
-  claim every event in result.events { is_called_for(event, minutes, periods) }
-  claim is_in_order(result.events) and is_chained(result.opening_power, result.events)
-
-  // A dimming event happens exactly once, however the timer jumps or waits.
-  claim every i in 1..minutes.size {
-    every due in minutes[i - 1].timer + 1..=minutes[i].timer {
-      if falls_due(minutes[i - 1], minutes[i], periods, due) {
-        times_listed(result.events, due) == 1
-      }
-    }
-  }
+  claim result.lit_minutes == minutes[1..].count(minute => wanted_power(minute, periods) > 0)
 
   opening_power = power_in(minutes[0], periods)
   var events = List<Event>(), lit_minutes = 0

@@ -1,0 +1,120 @@
+// Why schedules that are worked out a day at a time are right when they're read end to end.
+part of lamps
+
+proof fn obeying_joined(opening_power: Int, early: [Event], late: [Event], at: Int) {
+  claim obeyed(opening_power, early + late, at)
+    == obeyed(obeyed(opening_power, early, at), late, at)
+
+  if late.size > 0 {
+    obeying_joined(opening_power, early, late[..late.size - 1], at)
+  }
+}
+
+proof fn obeying_none(opening_power: Int, events: [Event], at: Int) {
+  require every event in events { at < event.at }
+  claim obeyed(opening_power, events, at) == opening_power
+}
+
+proof fn obeying_all(opening_power: Int, events: [Event], at: Int) {
+  require every event in events { event.at <= at }
+  claim obeyed(opening_power, events, at) == closing_power(opening_power, events)
+}
+
+// The events happen after the minute `after`, and no later than the minute `last`.
+spec fn lie_between(events: [Event], after: Minute, last: Minute) -> Bool {
+  every event in events {
+    after.at < event.at <= last.at and if event.due is some(due) { after.timer < due <= last.timer }
+  }
+}
+
+proof fn stay_inside(events: [Event], part: [Minute], periods: [Period]) {
+  require part.size > 0 and is_unbroken(part)
+  require every event in events { is_called_for(event, part, periods) }
+  claim lie_between(events, part[0], part[part.size - 1])
+}
+
+proof fn joined_powers(
+  opening_power: Int,
+  early: [Event],
+  late: [Event],
+  minutes: [Minute],
+  cut: Int,
+  periods: [Period],
+) {
+  require 0 <= cut < minutes.size and is_unbroken(minutes)
+  require lie_between(early, minutes[0], minutes[cut])
+  require lie_between(late, minutes[cut], minutes[minutes.size - 1])
+  require gives_wanted_power(opening_power, early, minutes[..cut + 1], periods)
+  require gives_wanted_power(closing_power(opening_power, early), late, minutes[cut..], periods)
+  claim gives_wanted_power(opening_power, early + late, minutes, periods)
+
+  prove every i in 0..minutes.size {
+    obeyed(opening_power, early + late, minutes[i].at) == wanted_power(minutes[i], periods)
+  } by {
+    spec at = minutes[i].at
+    obeying_joined(opening_power, early, late, at)
+    if i <= cut {
+      prove identical(minutes[..cut + 1][i], minutes[i])
+      obeying_none(obeyed(opening_power, early, at), late, at)
+    } else {
+      prove identical(minutes[cut..][i - cut], minutes[i])
+      obeying_all(opening_power, early, at)
+    }
+  }
+}
+
+proof fn joined_counts(
+  early: [Event],
+  late: [Event],
+  minutes: [Minute],
+  cut: Int,
+  periods: [Period],
+) {
+  require 0 <= cut < minutes.size and is_unbroken(minutes)
+  require lie_between(early, minutes[0], minutes[cut])
+  require lie_between(late, minutes[cut], minutes[minutes.size - 1])
+  require lists_each_once(early, minutes[..cut + 1], periods)
+  require lists_each_once(late, minutes[cut..], periods)
+  claim lists_each_once(early + late, minutes, periods)
+
+  prove every i in 1..minutes.size {
+    every due in minutes[i - 1].timer + 1..=minutes[i].timer {
+      if falls_due(minutes[i - 1], minutes[i], periods, due) {
+        times_listed(early + late, due) == 1
+      }
+    }
+  } by {
+    if i <= cut {
+      prove identical(minutes[..cut + 1][i], minutes[i])
+      prove identical(minutes[..cut + 1][i - 1], minutes[i - 1])
+    } else {
+      prove identical(minutes[cut..][i - cut], minutes[i])
+      prove identical(minutes[cut..][i - cut - 1], minutes[i - 1])
+    }
+  }
+}
+
+// `minutes[cut]` is the last minute of one schedule, and gives the next its opening power.
+pub proof fn joined(
+  opening_power: Int,
+  early: [Event],
+  next_power: Int,
+  late: [Event],
+  minutes: [Minute],
+  cut: Int,
+  periods: [Period],
+) {
+  require 0 <= cut < minutes.size and is_unbroken(minutes)
+  require are_right(opening_power, early, minutes[..cut + 1], periods)
+  require are_right(next_power, late, minutes[cut..], periods)
+  claim are_right(opening_power, early + late, minutes, periods)
+
+  stay_inside(early, minutes[..cut + 1], periods)
+  stay_inside(late, minutes[cut..], periods)
+  joined_powers(opening_power, early, late, minutes, cut, periods)
+  joined_counts(early, late, minutes, cut, periods)
+  prove every event in early { is_called_for(event, minutes, periods) }
+  prove every event in late { is_called_for(event, minutes, periods) }
+  prove is_in_order(early + late)
+  prove is_chained(opening_power, early + late)
+}
