@@ -5,7 +5,7 @@ import time
 import ./dimming { Period }
 import ./lamps { Event, Schedule, are_right, closing_power, wanted_power }
 import ./local_time { Instant, LocalClock, Offset, midnight, minutes_per_day }
-import ./timeline { Minute, Site, is_unbroken, timer_passes }
+import ./timeline { Minute, Site, follows_the_clock, is_unbroken, timer_passes }
 
 // The years for which the sun's position has been checked.
 pub type Year = Int where 1800 <= it <= 2200, "has to be from 1800 to 2200"
@@ -23,6 +23,14 @@ pub data Day {
 spec fn runs_to_midnight(day: Day, clock: LocalClock) -> Bool {
   clock.first_reaches(time.epoch_day(day.date) * 1440, day.start)
     and clock.first_reaches((time.epoch_day(day.date) + 1) * 1440, day.start + day.minutes)
+}
+
+// The event is in its day, and has the clock's offset. If it's for dimming, it happens just when
+// the clock first reaches its time: on the first pass through a repeated hour, or at a jump.
+spec fn is_on_time(event: Event, day: Day, clock: LocalClock) -> Bool {
+  day.start <= event.at < day.start + day.minutes
+    and event.at + event.offset.minutes == clock.reading_at(event.at)
+    and if event.due is some(due) { clock.first_reaches(due, event.at) }
 }
 
 // The minutes from the start of `first` to the end of `last`, after the one that leads into them.
@@ -67,9 +75,9 @@ spec fn are_right_together(days: [Day], minutes: [Minute], periods: [Period]) ->
     }
 }
 
-// A reading is within a day of its instant. The second day of margin covers the end of the last
-// day, and lets the timer see the whole of any repeated hour before the first.
-const margin = 2 * minutes_per_day
+// A reading is within a day of its instant, so a clock can't jump by two days. Three days of margin
+// let the timer see all that the clock has shown of what it jumps over on the first day.
+const margin = 3 * minutes_per_day
 
 pub fn year(site: Site, periods: [Period], year: Year) -> List<Day> {
   spec new_year = time.Date { year, month: 1, day: 1 }
@@ -90,6 +98,10 @@ fn days(site: Site, periods: [Period], first: time.Date, last: time.Date) -> Lis
     result[i].start == result[i - 1].start + result[i - 1].minutes
   }
 
+  claim every day in result {
+    every event in day.schedule.events { is_on_time(event, day, site.clock) }
+  }
+
   spec around = timeline.minutes(site, midnight(first) - margin, midnight(last) + margin)
   claim every day in result { is_right_alone(day, around, periods) }
   claim are_right_together(result, around, periods)
@@ -97,10 +109,11 @@ fn days(site: Site, periods: [Period], first: time.Date, last: time.Date) -> Lis
   minutes = timeline.minutes(site, midnight(first) - margin, midnight(last) + margin)
   proof time.epoch_day_is_monotonic(last, first)
   found = first.through(last).map(date => day_of(date, minutes, periods))
-  prove every day in found { runs_to_midnight(day, site.clock) } by {
-    spec number = time.epoch_day(day.date)
-    timeline.timer_keeps_time(minutes, site.clock, number * 1440, day.start)
-    timeline.timer_keeps_time(minutes, site.clock, (number + 1) * 1440, day.start + day.minutes)
+  prove every day in found {
+    runs_to_midnight(day, site.clock)
+      and every event in day.schedule.events { is_on_time(event, day, site.clock) }
+  } by {
+    keeps_time(day, minutes, site.clock, periods)
   }
 
   proof join_days(found, minutes, periods)

@@ -1,5 +1,5 @@
 import ./daylight_saving { DaylightSaving, Rule }
-import ./local_time { LocalClock }
+import ./local_time { Change }
 import ./photocell { Thresholds }
 import ./sun { Place }
 
@@ -61,4 +61,23 @@ test "the farthest offsets still give a whole day" {
   clock = LocalClock { first: Offset { minutes: each(-1439, 1439) } }
   leap_day = date("2028-02-29")
   expect days(site_at(0.0, 0.0, clock), [], leap_day, leap_day)[0].minutes == 1440
+}
+
+test "an event isn't listed again after the clock has gone back and forth by nearly two days" {
+  (ahead, behind) = (Offset { minutes: 1439 }, Offset { minutes: -1439 })
+  new_year = midnight(date("2027-01-01"))
+  changes: List<Change> = [
+    Change { at: new_year - 2880, offset: behind },
+    Change { at: new_year - 1439, offset: ahead },
+  ]
+
+  site = Site {
+    ..cave("1 Mar 02:00", "1 Oct 02:00", 2027),
+    clock: LocalClock { first: ahead, changes },
+  }
+
+  periods = [Period { start: 720, end: 1440, power: 50 }]
+  both = days(site, periods, date("2026-12-30"), date("2027-01-01"))
+  alone = days(site, periods, date("2027-01-01"), date("2027-01-01"))
+  expect alone[0] == both[2]
 }

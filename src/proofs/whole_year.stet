@@ -37,3 +37,29 @@ proof fn join_days(days: [Day], minutes: [Minute], periods: [Period]) {
     prove days.flat_map(day => day.schedule.events) == days[0].schedule.events
   }
 }
+
+// What goes by the timer goes by the clock, once the timer has had its run-up.
+proof fn keeps_time(day: Day, minutes: [Minute], clock: LocalClock, periods: [Period]) {
+  spec start = time.epoch_day(day.date) * 1440
+
+  require is_unbroken(minutes) and follows_the_clock(minutes, clock)
+  require timer_passes(minutes, start, day.start) and start >= minutes[0].at + 3 * 1440
+  require timer_passes(minutes, start + 1440, day.start + day.minutes)
+  require is_right_alone(day, minutes, periods)
+
+  claim runs_to_midnight(day, clock)
+  claim every event in day.schedule.events { is_on_time(event, day, clock) }
+
+  timeline.timer_keeps_time(minutes, clock, start, day.start)
+  timeline.timer_keeps_time(minutes, clock, start + 1440, day.start + day.minutes)
+  own = minutes_of(minutes, day, day)
+  prove are_right(day.schedule.opening_power, day.schedule.events, own, periods)
+  prove every event in day.schedule.events { is_on_time(event, day, clock) } by {
+    prove lamps.is_called_for(event, own, periods)
+    spec i = event.at - minutes[0].at
+    prove day.start <= event.at < day.start + day.minutes
+    prove identical(own[event.at - own[0].at], minutes[i])
+    prove identical(own[event.at - own[0].at - 1], minutes[i - 1])
+    if event.due is some(due) { timeline.timer_keeps_time(minutes, clock, due, event.at) }
+  }
+}
