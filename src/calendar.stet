@@ -33,6 +33,10 @@ spec fn is_on_time(event: Event, day: Day, clock: LocalClock) -> Bool {
     and if event.due is some(due) { clock.first_reaches(due, event.at) }
 }
 
+pub spec fn lists_its_offsets(day: Day) -> Bool {
+  every event in day.schedule.events { day.offsets.has(event.offset) }
+}
+
 // The minutes from the start of `first` to the end of `last`, after the one that leads into them.
 spec fn minutes_of(minutes: [Minute], first: Day, last: Day) -> [Minute] {
   zero = minutes.first()?.at else 0
@@ -81,6 +85,7 @@ const margin = 3 * minutes_per_day
 
 pub fn year(site: Site, periods: [Period], year: Year) -> List<Day> {
   spec new_year = time.Date { year, month: 1, day: 1 }
+  claim every day in result { lists_its_offsets(day) }
   claim result.size == if time.is_leap_year(year) { 366 } else { 365 }
   claim identical(result, days(site, periods, new_year, time.Date { year, month: 12, day: 31 }))
 
@@ -101,6 +106,8 @@ fn days(site: Site, periods: [Period], first: time.Date, last: time.Date) -> Lis
   claim every day in result {
     every event in day.schedule.events { is_on_time(event, day, site.clock) }
   }
+
+  claim every day in result { lists_its_offsets(day) }
 
   spec around = timeline.minutes(site, midnight(first) - margin, midnight(last) + margin)
   claim every day in result { is_right_alone(day, around, periods) }
@@ -126,6 +133,7 @@ fn day_of(date: time.Date, minutes: [Minute], periods: [Period]) -> Day {
   proved require is_unbroken(minutes)
   proved require minutes.size > 0 and minutes[0].timer < midnight(date)
   proved require minutes[minutes.size - 1].timer >= midnight(date) + 1440
+  claim lists_its_offsets(result)
   claim result.date == date and is_right_alone(result, minutes, periods)
   claim timer_passes(minutes, time.epoch_day(date) * 1440, result.start)
   claim timer_passes(minutes, (time.epoch_day(date) + 1) * 1440, result.start + result.minutes)

@@ -22,7 +22,33 @@ pub fn parse_time(text: Str) -> TimeOfDay? {
   if minute < 60 { TimeOfDay.of(hour * 60 + minute) } else { none }
 }
 
+// The number that someone would read from two digits.
+spec fn number_shown(tens: u8, ones: u8) -> Int? {
+  if '0' <= tens <= '9' and '0' <= ones <= '9' { (tens - '0') * 10 + (ones - '0') } else { none }
+}
+
+// The minutes that someone would read from HH:MM.
+pub spec fn minutes_shown(text: [u8]) -> Int? {
+  if text.size != 5 or text[2] != ':' { return none }
+  hour = try number_shown(text[0], text[1])
+  minute = try number_shown(text[3], text[4])
+  if minute < 60 { hour * 60 + minute } else { none }
+}
+
+// The same for +HH:MM or -HH:MM.
+pub spec fn offset_shown(text: [u8]) -> Int? {
+  if text.size != 6 { return none }
+  minutes = try minutes_shown(text[1..])
+  match text[0] {
+    '+' => minutes
+    '-' => -minutes
+    else => none
+  }
+}
+
 pub fn format_time(minutes: TimeOfDay) -> Text {
+  claim minutes_shown(result.bytes) == minutes
+
   "{(minutes / 60).zero_pad(2)}:{(minutes % 60).zero_pad(2)}"
 }
 
@@ -33,6 +59,9 @@ pub fn midnight(date: time.Date) -> Reading {
 }
 
 pub fn date_of(reading: Reading) -> time.Date {
+  claim time.epoch_day(result) * 1440 <= reading < (time.epoch_day(result) + 1) * 1440
+
+  proof time.date_round_trip_from_day(reading.floor_div(1440))
   time.Date.from_day_number(reading.floor_div(minutes_per_day))
 }
 
@@ -44,6 +73,8 @@ pub type OffsetMinutes = Int where -minutes_per_day < it < minutes_per_day
 
 pub Offset is Shown {
   fn text(self) -> Text {
+    claim offset_shown(result.bytes) == @minutes
+
     "{if @minutes < 0 { "-" } else { "+" }}{format_time(@minutes.abs())}"
   }
 }

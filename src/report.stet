@@ -1,10 +1,12 @@
 // Lays the calendar out as text, with a table for each month.
 import time
-import ./calendar { Day, Year }
+import ./calendar { Day, Year, lists_its_offsets }
 import ./daylight_saving { weekday_names }
 import ./dimming { Period, Power }
 import ./lamps { Event }
-import ./local_time { Instant, LocalClock, Offset, date_of, format_time, time_of }
+import ./local_time {
+  Instant, LocalClock, Offset, date_of, format_time, minutes_shown, offset_shown, time_of,
+}
 import ./timeline { Site }
 
 pub fn text(site: Site, periods: [Period], year: Year) -> Text {
@@ -56,16 +58,65 @@ fn clock_changes(clock: LocalClock, year: Year) -> List<Text> {
   if lines.is_empty() { ["UTC{clock.first} all year"] } else { lines }
 }
 
+// The instant that someone would read from a date, a time and an offset.
+spec fn instant_shown(date: [u8], clock_time: [u8], offset: [u8]) -> Int? {
+  day = time.epoch_day(try time.parsed_date(date))
+  day * 1440 + (try minutes_shown(clock_time)) - (try offset_shown(offset))
+}
+
+// The same for all three, as in 2027-10-31 01:15+01:00.
+spec fn instant_stamped(stamp: [u8]) -> Int? {
+  if stamp.size != 22 or stamp[10] != ' ' { return none }
+  instant_shown(stamp[..10], stamp[11..16], stamp[16..])
+}
+
+// The same for a time in a row, whose first two columns give any date or offset that it lacks.
+spec fn instant_in_row(line: [u8], stamp: [u8]) -> Int? {
+  if line.size < 22 { return none }
+  match stamp.size {
+    5 => instant_shown(line[..10], stamp, line[16..22])
+    11 => instant_shown(line[..10], stamp[..5], stamp[5..])
+    else => instant_stamped(stamp)
+  }
+}
+
+// The line begins with the day's date, and then its offset if it has just one.
+spec fn begins_row(line: [u8], day: Day) -> Bool {
+  line.size >= 22
+    and time.parsed_date(line[..10]) == day.date
+    and if day.offsets is [only] { offset_shown(line[16..22]) == only.minutes }
+}
+
 fn timestamp(at: Instant, offset: Offset) -> Text {
+  claim instant_stamped(result.bytes) == at
+
   reading = at + offset.minutes
-  "{date_of(reading)} {format_time(time_of(reading))}{offset}"
+  date = date_of(reading)
+  proof time.date_text_round_trip(date, [])
+  "{date} {format_time(time_of(reading))}{offset}"
 }
 
 fn columns(date: Str, offset: Str, lit: Str, begins: Str, events: Str) -> Text {
+  claim if date.size == 14 and date.is_ascii() and offset.size >= 6 {
+    result.size >= 22
+      and result.bytes[..14] == date.bytes
+      and result.bytes[16..22] == offset.bytes[..6]
+  }
+
   "{date.pad_end(14)}  {offset.pad_end(7)}  {lit.pad_start(6)}  {begins.pad_start(6)}  {events}\n"
 }
 
 fn row(day: Day) -> Text {
+  proved require lists_its_offsets(day)
+
+  claim begins_row(result.bytes, day)
+
+  // Every event's time names one instant, which is the event's.
+  claim every event in day.schedule.events {
+    instant_in_row(result.bytes, when(event, day).bytes) == event.at
+  }
+
+  proof time.date_text_round_trip(day.date, [])
   schedule = day.schedule
   var events = schedule.events.map(event => "{when(event, day)} {action(event)}")
   if schedule.lit_minutes == day.minutes { events.insert(0, "on all day") }
@@ -83,6 +134,11 @@ fn row(day: Day) -> Text {
 // A time leaves out only what its row already says. It needs a date of its own if the clocks have
 // gone back across midnight.
 fn when(event: Event, day: Day) -> Text {
+  proved require day.offsets.has(event.offset)
+  claim every line: List<u8> {
+    if begins_row(line, day) { instant_in_row(line, result.bytes) == event.at }
+  }
+
   reading = event.at + event.offset.minutes
   if date_of(reading) != day.date { return timestamp(event.at, event.offset) }
   clock_time = format_time(time_of(reading))
