@@ -53,7 +53,32 @@ fn Options.clock(self) -> LocalClock {
   }
 }
 
+// The daylight saving that the options ask for, if they're complete and its offset is in range.
+spec fn Options.saving(self) -> DaylightSaving? {
+  minutes = @utc_offset.minutes + (@dst_shift else 60)
+  if minutes >= 1440 { return none }
+  DaylightSaving { offset: Offset { minutes }, start: try @dst_start, end: try @dst_end }
+}
+
+spec fn Options.has_one_offset(self) -> Bool {
+  @dst_start is none and @dst_end is none and @dst_shift is none
+}
+
 fn Options.site(self) -> Site {
+  // Clock rules are refused only if they're incomplete, out of range or too close together.
+  claim succeeds
+    == (@has_one_offset()
+      or (@saving() is some(saving) and not saving.is_too_close(@utc_offset, @year)))
+
+  claim if succeeds {
+    identical(result.place, Place { latitude: @latitude, longitude: @longitude })
+      and identical(result.thresholds, Thresholds { on: @on, off: @off else @on })
+      and match @saving() {
+        some(saving) => saving.governs(result.clock, @utc_offset, @year)
+        none => result.clock.first == @utc_offset and result.clock.changes.size == 0
+      }
+  }
+
   Site {
     place: Place { latitude: @latitude, longitude: @longitude },
     thresholds: Thresholds { on: @on, off: @off else @on },
