@@ -34,4 +34,6 @@
 - Offsets, with or without daylight saving, are whole minutes and under 24 hours from universal time.
 - Daylight saving rules are taken to hold in the years before and after too. So 29 February is
   refused, and so are rules that put two changes less than a day apart in any of the three years.
+- If the two rules trade places from one year to the next, the one that finds the clocks already at
+  its offset changes nothing, and isn't listed in the heading.
 - Only `--dim` may be given more than once.

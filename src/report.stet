@@ -50,6 +50,7 @@ fn clock_changes(clock: LocalClock, year: Year) -> List<Text> {
   var lines = List<Text>()
   for change in clock.changes {
     before = clock.offset_at(change.at - 1)
+    if before == change.offset { continue }  // The two rules have traded places since last year.
     if [before, change.offset].any(offset => date_of(change.at + offset.minutes).year == year) {
       lines.push("{timestamp(change.at, before)} becomes {timestamp(change.at, change.offset)}")
     }

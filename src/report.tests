@@ -1,4 +1,7 @@
+import ./daylight_saving { DaylightSaving, Rule }
 import ./lamps { Schedule }
+import ./photocell { Thresholds }
+import ./sun { Place }
 
 const winter = Offset { minutes: 60 }
 const summer = Offset { minutes: 120 }
@@ -55,4 +58,48 @@ test "a skipped event says what time it was set for" {
   skipped = Event { ..event(180, summer, 100, 50), due: local_time.midnight(date) + 150 }
   expect action(skipped) == "down to 50% (for the skipped 02:30)"
   expect action(Event { ..skipped, due: local_time.midnight(date) + 180 }) == "down to 50%"
+}
+
+fn clock_of(start: Str, end: Str, year: Year) -> LocalClock {
+  [some(first), some(last)] = [Rule.read(start), Rule.read(end)] else panic("those are rules")
+  DaylightSaving { offset: summer, start: first, end: last }.clock(winter, year) catch _ {
+    panic("they're far apart")
+  }
+}
+
+test "the heading repeats the settings" {
+  site = Site {
+    place: Place { latitude: -33.5, longitude: 18.25 },
+    thresholds: Thresholds { on: -6.0, off: -2.5 },
+    clock: clock_of("first Sun Oct 02:00", "first Sun Apr 03:00", 2027),
+  }
+
+  periods = [Period { start: 1380, end: 300, power: 50 }, Period { start: 60, end: 1440, power: 0 }]
+  expect heading(site, periods, 2027).lines()[..8].join("\n") == """
+    Streetlight calendar for 2027
+
+    Place    33.5 degrees south, 18.25 degrees east
+    On       as the sun's center sinks below -6 degrees
+    Off      as it rises to -2.5 degrees
+    Dimming  23:00-05:00=50%, 01:00-24:00=0%
+    Clocks   2027-04-04 03:00+02:00 becomes 2027-04-04 02:00+01:00
+             2027-10-03 02:00+01:00 becomes 2027-10-03 03:00+02:00
+    """
+  expect heading(site, [], 2027).lines()[5] == "Dimming  none"
+}
+
+test "a change of clocks across New Year is in the heading of both years" {
+  expect clock_changes(clock_of("1 Jun 02:00", "1 Jan 00:00", 2027), 2027) == [
+    "2027-01-01 00:00+02:00 becomes 2026-12-31 23:00+01:00",
+    "2027-06-01 02:00+01:00 becomes 2027-06-01 03:00+02:00",
+    "2028-01-01 00:00+02:00 becomes 2027-12-31 23:00+01:00",
+  ]
+}
+
+test "a rule that finds the clocks already at its offset isn't listed as a change" {
+  // The start comes before the end in 2029, and after it in 2030.
+  expect clock_changes(clock_of("first Sun Apr 02:00", "4 Apr 03:00", 2030), 2030)
+    == ["2030-04-07 02:00+01:00 becomes 2030-04-07 03:00+02:00"]
+  expect clock_changes(clock_of("last Sun Dec 24:00", "28 Dec 03:00", 2023), 2023)
+    == ["UTC+01:00 all year"]
 }
