@@ -73,12 +73,16 @@ fn read_power(text: Str) -> Int {
   percent.trim_suffix("%").to_int() else panic("that's a number")
 }
 
-// Returns each event's instant and power, from nothing but the row's text.
-fn read_events(row: Str) -> List<(Int, Int)> {
-  var events = List<(Int, Int)>()
+// `offset` is the one that the time is read with, and `action` is the words after the time.
+data Listed { at: Int, offset: Text, action: Text }
+
+// Reads the events from nothing but the row's text.
+fn read_events(row: Str) -> List<Listed> {
+  var events = List<Listed>()
   for event in row[41..].split_text(", ") {
     if event.ends_with("all day") { continue }
-    stamp = if word(event, 0).size == 10 {
+    has_date = word(event, 0).size == 10
+    stamp = if has_date {
       "{word(event, 0)}T{word(event, 1)}"
     } else {
       "{word(row, 0)}T{word(event, 0)}"
@@ -86,10 +90,42 @@ fn read_events(row: Str) -> List<(Int, Int)> {
 
     offset = if stamp.size > 16 { stamp[16..] } else { word(row, 2) }
     at = time.parse("{stamp[..16]}:00{offset}") else panic("an ambiguous time: {event}")
-    events.push((minute_of(at), read_power(event)))
+    action = event.words().list()[if has_date { 2 } else { 1 }..].join(" ")
+    events.push(Listed { at: minute_of(at), offset, action })
   }
 
   events
+}
+
+fn moment_of(minute: Int) -> Moment { Moment.from_seconds(minute * 60) }
+fn offset_in(clocks: Zone, minute: Int) -> Text { clocks.format("%:z", moment_of(minute)) }
+
+fn expected_words(before: Int, after: Int) -> Text {
+  if after == 0 { return "off" }
+  if before == 0 { return "on at {after}%" }
+  if after > before { "up to {after}%" } else { "down to {after}%" }
+}
+
+// A time is only called skipped if the clocks jump over it then, and a period starts or ends at it.
+fn check_action(town: Town, clocks: Zone, event: Listed, before: Int) {
+  (words, note) = event.action.cut_text(" (for the skipped ")
+  expect words == expected_words(before, read_power(words))
+
+  skipped = (note else return).trim_suffix(")")
+  expect town.periods.any(((first, last, _)) => first == skipped or last == skipped)
+  expect clocks.format("%H:%M", moment_of(event.at)) != skipped
+  date = clocks.to_local(moment_of(event.at)).date
+  expect first_reached(clocks, date, skipped) == event.at
+}
+
+// `lit` is how many of the day's minutes have any power.
+fn check_columns(row: Str, clocks: Zone, start: Int, end: Int, lit: Int) {
+  offset = offset_in(clocks, start - 1)
+  expect word(row, 1) == clocks.format("%a", moment_of(start))
+  expect word(row, 2) == if offset_in(clocks, end - 1) == offset { offset } else { "changes" }
+  expect word(row, 3) == hours(lit)
+  expect row.contains("on all day") == (lit == end - start)
+  expect row.contains("off all day") == (lit == 0)
 }
 
 fn check_calendar(town: Town, calendar: Str) {
@@ -109,10 +145,15 @@ fn check_calendar(town: Town, calendar: Str) {
     expect read_power(word(row, 4)) == power
 
     events = read_events(row)
+    day_start = minute_of(clocks.start_of_day(date))
+    day_end = minute_of(clocks.start_of_day(next_day(date)))
     var obeyed = 0, lit = 0
-    for at in minute_of(clocks.start_of_day(date))..minute_of(clocks.start_of_day(next_day(date))) {
-      while events.get(obeyed) is some((event_at, new_power)) and event_at == at {
+    for at in day_start..day_end {
+      while events.get(obeyed) is some(event) and event.at == at {
+        new_power = read_power(event.action)
         expect new_power != power  // An event that's listed twice would change nothing.
+        expect event.offset == offset_in(clocks, at)
+        check_action(town, clocks, event, power)
         power = new_power
         obeyed += 1
       }
@@ -122,12 +163,16 @@ fn check_calendar(town: Town, calendar: Str) {
     }
 
     expect obeyed == events.size
-    expect word(row, 3) == hours(lit)
+    check_columns(row, clocks, day_start, day_end, lit)
     monthly[date.month - 1] += lit
   }
 
   for index, name in time.month_names {
-    expect calendar.contains("\nLit in {name}: {hours(monthly[index])}\n")
+    own_rows = rows.filter(row => row.starts_with("{town.year}-{(index + 1).zero_pad(2)}"))
+    expect calendar.contains(
+      "\n\n{name} {town.year}\nDate            Offset      Lit  Begins  Events\n"
+        + "{own_rows.join("\n")}\nLit in {name}: {hours(monthly[index])}\n"
+    )
   }
 
   expect calendar.ends_with("\nLit in {town.year}: {hours(monthly.sum())}\n")
@@ -138,7 +183,9 @@ fn check(town: Town) {
     + " --on {town.on} --off {town.off} {town.clock}"
     + town.periods.map(((first, last, power)) => " --dim {first}-{last}={power}").join("")
   scenarios.run(main.main, autostart: false, () => {
-    check_calendar(town, run_command(arguments).stdout)
+    ran = run_command(arguments)
+    expect ran.exit_code == 0 and ran.stderr == ""
+    check_calendar(town, ran.stdout)
   })
 }
 
