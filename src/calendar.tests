@@ -81,3 +81,47 @@ test "an event isn't listed again after the clock has gone back and forth by nea
   alone = days(site, periods, date("2027-01-01"), date("2027-01-01"))
   expect alone[0] == both[2]
 }
+
+// A change of clocks within days of New Year. Weekday rules move about, and so may trade places.
+type Near = december_30 | december_31 | last_sunday | january_1 | january_2 | first_sunday
+type Shift = Int where 0 < it < minutes_per_day
+
+table words_for(near: Near) -> Str {
+  :december_30  => "30 Dec"
+  :december_31  => "31 Dec"
+  :last_sunday  => "last Sun Dec"
+  :january_1    => "1 Jan"
+  :january_2    => "2 Jan"
+  :first_sunday => "first Sun Jan"
+}
+
+fn rule_near(near: Near, at: local_time.TimeOfDay) -> Rule {
+  rule("{words_for(near)} {local_time.format_time(at)}")
+}
+
+test "one year's calendar runs into the next, however the clocks change around New Year" (
+  year: Year,
+  start: (Near, local_time.TimeOfDay),
+  end: (Near, local_time.TimeOfDay),
+  standard: Offset,
+  shift: Shift,
+  period: Period,
+) {
+  saving = DaylightSaving {
+    offset: Offset { minutes: min(standard.minutes + shift, 1439) },
+    start: rule_near(start.0, start.1),
+    end: rule_near(end.0, end.1),
+  }
+
+  // Each year has a clock of its own, made from the rules for three years.
+  old_clock = saving.clock(standard, year - 1) catch _ { return }
+  new_clock = saving.clock(standard, year) catch _ { return }
+  (eve, new_year) = (date("{year - 1}-12-31"), date("{year}-01-01"))
+  ending = days(site_at(50.0, 0.0, old_clock), [period], eve, eve)[0]
+  beginning = days(site_at(50.0, 0.0, new_clock), [period], new_year, new_year)[0]
+
+  expect ending.minutes > 0 and beginning.minutes > 0
+  expect beginning.start == ending.start + ending.minutes
+  expect beginning.schedule.opening_power
+    == (ending.schedule.events.last()?.after else ending.schedule.opening_power)
+}
