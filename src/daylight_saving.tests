@@ -9,6 +9,10 @@ test "names may be short or long, in either case" {
   expect "{rule("21 Mar 00:00")}" == "21 March 00:00"
 }
 
+test "a rule reads back as it's printed" (generated: Rule) {
+  expect Rule.read("{generated}") == generated
+}
+
 test "a malformed rule, or a day that some years lack, is refused" {
   text = each(
     "",

@@ -40,6 +40,21 @@ test "a polar day or night says so" {
     == "2027-03-28 Sun  +01:00   24h00m    100%  on all day, 23:00 down to 50%\n"
 }
 
+test "all day means all of a day that's short or long, and not 24 hours of it" {
+  minutes = each(1380, 1500)
+  lit_minutes = each(0, 1, 1379, min(minutes, 1440), minutes)
+  text = row(Day {
+    date,
+    start: local_time.midnight(date) - winter.minutes,
+    minutes,
+    offsets: [winter, summer],
+    schedule: Schedule { opening_power: 100, events: [], lit_minutes },
+  })
+
+  expect text.contains("on all day") == (lit_minutes == minutes)
+  expect text.contains("off all day") == (lit_minutes == 0)
+}
+
 test "when clocks change, each time has its offset" {
   expect row_of(
     [summer, winter],
@@ -57,6 +72,8 @@ test "a time on the previous date has that date" {
 test "a skipped event says what time it was set for" {
   skipped = Event { ..event(180, summer, 100, 50), due: local_time.midnight(date) + 150 }
   expect action(skipped) == "down to 50% (for the skipped 02:30)"
+  expect action(Event { ..skipped, due: local_time.midnight(date) + 179 })
+    == "down to 50% (for the skipped 02:59)"
   expect action(Event { ..skipped, due: local_time.midnight(date) + 180 }) == "down to 50%"
 }
 
@@ -86,6 +103,7 @@ test "the heading repeats the settings" {
              2027-10-03 02:00+01:00 becomes 2027-10-03 03:00+02:00
     """
   expect heading(site, [], 2027).lines()[5] == "Dimming  none"
+  expect angle(0.0, "east", "west") == "0 degrees east"
 }
 
 test "a change of clocks across New Year is in the heading of both years" {
