@@ -100,7 +100,6 @@ fn events_between(previous: Minute, now: Minute, periods: [Period]) -> List<Even
         is_caused(event, previous, now, periods) and event.due is some(listed) and listed < due
       }
 
-      invariant is_in_order(events) and is_chained(power_in(previous, periods), events)
       invariant closing_power(power_in(previous, periods), events)
         == allowed_power(periods, due - 1)
       invariant every passed in previous.timer + 1..due {
@@ -195,7 +194,6 @@ pub fn schedule(minutes: [Minute], periods: [Period]) -> Schedule {
 
     invariant lit_minutes == minutes[1..i].count(minute => power_in(minute, periods) > 0)
     invariant is_in_order(events) and is_chained(opening_power, events)
-    invariant closing_power(opening_power, events) == power_in(minutes[i - 1], periods)
     invariant every event in events { event.at <= minutes[i - 1].at }
     invariant every event in events {
       if event.due is some(due) { due <= minutes[i - 1].timer }

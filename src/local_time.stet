@@ -61,7 +61,6 @@ pub fn midnight(date: time.Date) -> Reading {
 pub fn date_of(reading: Reading) -> time.Date {
   claim time.epoch_day(result) * 1440 <= reading < (time.epoch_day(result) + 1) * 1440
 
-  proof time.date_round_trip_from_day(reading.floor_div(1440))
   time.Date.from_day_number(reading.floor_div(minutes_per_day))
 }
 

@@ -93,7 +93,6 @@ fn timestamp(at: Instant, offset: Offset) -> Text {
 
   reading = at + offset.minutes
   date = date_of(reading)
-  proof time.date_text_round_trip(date, [])
   "{date} {format_time(time_of(reading))}{offset}"
 }
 

@@ -120,11 +120,7 @@ pub proof fn timer_keeps_time(minutes: [Minute], clock: LocalClock, reading: Int
     if earlier < at { clock.reading_at(earlier) < reading }
   } by {
     spec j = earlier - minutes[0].at
-    if j >= 0 {
-      prove minutes[j].at == earlier
-      prove clock.reading_at(earlier) <= minutes[j].timer
-      prove minutes[j].timer <= minutes[at - minutes[0].at - 1].timer
-    }
+    if j >= 0 { prove minutes[j].at == earlier }
   }
 }
 

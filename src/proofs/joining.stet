@@ -1,25 +1,6 @@
 // Why schedules that are worked out a day at a time are right when they're read end to end.
 part of lamps
 
-proof fn obeying_joined(opening_power: Int, early: [Event], late: [Event], at: Int) {
-  claim obeyed(opening_power, early + late, at)
-    == obeyed(obeyed(opening_power, early, at), late, at)
-
-  if late.size > 0 {
-    obeying_joined(opening_power, early, late[..late.size - 1], at)
-  }
-}
-
-proof fn obeying_none(opening_power: Int, events: [Event], at: Int) {
-  require every event in events { at < event.at }
-  claim obeyed(opening_power, events, at) == opening_power
-}
-
-proof fn obeying_all(opening_power: Int, events: [Event], at: Int) {
-  require every event in events { event.at <= at }
-  claim obeyed(opening_power, events, at) == closing_power(opening_power, events)
-}
-
 // The events happen after the minute `after`, and no later than the minute `last`.
 spec fn lie_between(events: [Event], after: Minute, last: Minute) -> Bool {
   every event in events {
@@ -47,20 +28,6 @@ proof fn joined_powers(
   require gives_wanted_power(opening_power, early, minutes[..cut + 1], periods)
   require gives_wanted_power(closing_power(opening_power, early), late, minutes[cut..], periods)
   claim gives_wanted_power(opening_power, early + late, minutes, periods)
-
-  prove every i in 0..minutes.size {
-    obeyed(opening_power, early + late, minutes[i].at) == wanted_power(minutes[i], periods)
-  } by {
-    spec at = minutes[i].at
-    obeying_joined(opening_power, early, late, at)
-    if i <= cut {
-      prove identical(minutes[..cut + 1][i], minutes[i])
-      obeying_none(obeyed(opening_power, early, at), late, at)
-    } else {
-      prove identical(minutes[cut..][i - cut], minutes[i])
-      obeying_all(opening_power, early, at)
-    }
-  }
 }
 
 proof fn joined_counts(
@@ -82,14 +49,6 @@ proof fn joined_counts(
       if falls_due(minutes[i - 1], minutes[i], periods, due) {
         times_listed(early + late, due) == 1
       }
-    }
-  } by {
-    if i <= cut {
-      prove identical(minutes[..cut + 1][i], minutes[i])
-      prove identical(minutes[..cut + 1][i - 1], minutes[i - 1])
-    } else {
-      prove identical(minutes[cut..][i - cut], minutes[i])
-      prove identical(minutes[cut..][i - cut - 1], minutes[i - 1])
     }
   }
 }
@@ -113,8 +72,4 @@ pub proof fn joined(
   stay_inside(late, minutes[cut..], periods)
   joined_powers(opening_power, early, late, minutes, cut, periods)
   joined_counts(early, late, minutes, cut, periods)
-  prove every event in early { is_called_for(event, minutes, periods) }
-  prove every event in late { is_called_for(event, minutes, periods) }
-  prove is_in_order(early + late)
-  prove is_chained(opening_power, early + late)
 }

@@ -50,16 +50,15 @@ proof fn keeps_time(day: Day, minutes: [Minute], clock: LocalClock, periods: [Pe
   claim runs_to_midnight(day, clock)
   claim every event in day.schedule.events { is_on_time(event, day, clock) }
 
+  // The day starts as the timer passes its midnight,
   timeline.timer_keeps_time(minutes, clock, start, day.start)
+
+  // and ends as it passes the next.
   timeline.timer_keeps_time(minutes, clock, start + 1440, day.start + day.minutes)
+
   own = minutes_of(minutes, day, day)
   prove are_right(day.schedule.opening_power, day.schedule.events, own, periods)
   prove every event in day.schedule.events { is_on_time(event, day, clock) } by {
-    prove lamps.is_called_for(event, own, periods)
-    spec i = event.at - minutes[0].at
-    prove day.start <= event.at < day.start + day.minutes
-    prove identical(own[event.at - own[0].at], minutes[i])
-    prove identical(own[event.at - own[0].at - 1], minutes[i - 1])
     if event.due is some(due) { timeline.timer_keeps_time(minutes, clock, due, event.at) }
   }
 }
