@@ -47,24 +47,54 @@ minute, so a crossing that's undone within a minute may not be listed.
 
 ## What's proved and what's tested
 
-Proved, given the sun's elevation and the clock's reading for each minute:
+The proofs start from the options once they've been read, and from the formula for the sun's
+elevation, whatever it gives. They end at the year's list of days and events, and at the text of
+each time. They're about runs that finish: that none crashes is only tested.
 
-- It's night whenever the sun is below both thresholds, and day whenever it's above both. That
-  changes only when the sun crosses one.
-- Following a day's events gives the lowest power of the periods in force all night, or full power
-  if there are none, and no power by day. No event lights a lamp by day.
+**The clock**
+
+- The clocks change on the day and at the time that each daylight saving rule names, in the year and
+  the ones before and after, and at no other time. Options that have been read are refused only if
+  those rules are incomplete, put the clocks 24 hours ahead, or make two changes less than a
+  day apart.
+- Every date of the year is there once. Its day lasts from when the clock first reaches its midnight
+  until it first reaches the next, so no minute is lost or counted twice.
+
+**The sun**
+
+- Each minute goes by the sun's elevation at the given place, in the middle of that minute.
+- It's night whenever the sun is below both thresholds, and day whenever it's above both. Between
+  them, only sinking past `--on` begins the night, and only rising to `--off` ends it.
+- The calendar is followed from three days before New Year. If the sun is between the thresholds
+  then, it starts in the state that the last crossing left, looking back up to 366 days.
+
+**The events,** both of each day and of the whole year read as one list
+
+- Following them gives the lowest power of the periods in force all night, or full power if there
+  are none, and no power by day. No event lights a lamp by day.
 - Every event comes from night beginning or ending, or from a change in dimming during the night.
+  They're in order, and none is listed twice.
 - A dimming period is one unbroken run of clock time, even across midnight.
-- Each change in dimming during the night is among that day's events exactly once, however the clock
-  jumps or repeats.
-- A day's minutes lit are those in which its events leave the power above 0.
+- Each change in dimming during the night is listed exactly once, at the instant when the clock first
+  reaches or passes its time, however it jumps or repeats. In a minute in which night begins or
+  ends, only the sun's event is listed.
+- Each event changes the power from what the one before left, and each day begins at the power at
+  which the last one ended.
+- A day's minutes lit are those in which its events leave the power above 0, and the days' minutes
+  add up to the year's.
 
-Only tested:
+**Printed times**
+
+- The text for an event's time, read with its row's date and offset where it has none of its own,
+  names exactly one instant, which is the event's. So does each time in the heading.
+
+**Only tested**
 
 - The sun's position, against published examples, and to 0.02 degrees against the Astronomical
   Almanac's formulas from 1800 to 2200.
-- Reading the options, and turning daylight saving rules into clock readings, against the tz
-  database.
-- Dividing the year into days, the state that it begins in, the monthly and yearly totals, and the
-  printed text, including that each time is unambiguous. Whole printed years, from pole to pole, are
-  read back and compared minute by minute with a plain model.
+- Reading the options' text. Daylight saving rules are also compared with the tz database.
+- That one year's calendar runs into the next, with rules that change the clocks around New Year.
+- The rest of the printed text: that each row has all of its events, their wording, the other
+  columns, the monthly tables and totals, the year's total, and the heading. Whole printed years,
+  from pole to pole, are read back and compared minute by minute with a plain model, which takes its
+  clock from the tz database but shares the formula for the sun.
