@@ -75,9 +75,9 @@ each time. They're about runs that finish: that none crashes is only tested.
 - Every event comes from night beginning or ending, or from a change in dimming during the night.
   They're in order, and none is listed twice.
 - A dimming period is one unbroken run of clock time, even across midnight.
-- Each change in dimming during the night is listed exactly once, at the instant when the clock first
-  reaches or passes its time, however it jumps or repeats. In a minute in which night begins or
-  ends, only the sun's event is listed.
+- Each change in dimming during the night is listed exactly once, at the instant when the clock
+  first reaches or passes its time, however it jumps or repeats. In a minute in which night begins
+  or ends, only the sun's event is listed.
 - Each event changes the power from what the one before left, and each day begins at the power at
   which the last one ended.
 - A day's minutes lit are those in which its events leave the power above 0, and the days' minutes
