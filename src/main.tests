@@ -59,3 +59,12 @@ test "--off defaults to --on, and --dst-shift to an hour" {
   expect site.thresholds == Thresholds { on: -4.0, off: -4.0 }
   expect site.clock.first == Offset { minutes: -180 }
 }
+
+test "a period that starts at 24:00 is refused with the reason" with scenarios {
+  scenarios.run(main, autostart: false, () => {
+    site = "--year 2027 --latitude 50 --longitude 15 --on -4 --utc-offset +01:00"
+    ran = run_command("{site} --dim 24:00-05:00=50")
+    expect ran.exit_code == 2 and ran.stdout == ""
+    expect ran.stderr.contains("a start before 24:00")
+  })
+}
