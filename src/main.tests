@@ -68,3 +68,52 @@ test "a period that starts at 24:00 is refused with the reason" with scenarios {
     expect ran.stderr.contains("a start before 24:00")
   })
 }
+
+// Each limit has the words that tell a user of it, and whether `value` keeps to it. A value that
+// keeps to them all is accepted, and any other is refused in words that name each one it breaks.
+fn expect_limits(option: Str, value: Str, limits: [(Str, Bool)]) {
+  var arguments: List<Text> = ["--year=2027", "--latitude=50", "--longitude=15", "--on=-4"]
+  arguments.push("{option}={value}")
+  if option != "--utc-offset" { arguments.push("--utc-offset=+01:00") }
+
+  broken = limits.filter(((_, is_kept)) => not is_kept)
+  _ = cli.parse<Options>("lamps", arguments.map(argument => argument[..])) catch e {
+    expect not broken.is_empty()
+    for (words, _) in broken { expect "{e}".contains(words) }
+    return
+  }
+
+  expect broken.is_empty()
+}
+
+// Times from 00:00 to 25:00, on both sides of each limit.
+fn each_time() -> Int { each(0, 1, 300, 1439, 1440, 1441, 1500) }
+fn written(minutes: Int) -> Text { "{(minutes / 60).zero_pad(2)}:{(minutes % 60).zero_pad(2)}" }
+
+test "a period is accepted, or refused with the limits that it breaks" {
+  (start, end, percent) = (each_time(), each_time(), each(0.0, 12.5, 100.0, 101.0))
+  expect_limits("--dim", "{written(start)}-{written(end)}={percent}", [
+    ("a start before 24:00", start < 1440),
+    ("different", start != end),
+    ("end up to 24:00", end <= 1440),
+    ("whole", percent == percent.floor()),
+    ("from 0 to 100", percent <= 100.0),
+  ])
+}
+
+test "an offset is accepted, or refused with the limit that it breaks" {
+  minutes = each_time()
+  expect_limits("--utc-offset", "{each("+", "-")}{written(minutes)}", [
+    ("under 24 hours", minutes < 1440),
+  ])
+}
+
+test "a daylight saving rule is accepted, or refused with the limits that it breaks" {
+  day = each("last Thu", "last Thursday", "last Thurs", "30", "31")
+  (month, minutes) = (each("Sep", "September", "Sept"), each_time())
+  expect_limits(each("--dst-start", "--dst-end"), "{day} {month} {written(minutes)}", [
+    ("a day of every year", day != "31"),
+    ("a time up to 24:00", minutes <= 1440),
+    ("in full or in three letters", day != "last Thurs" and month != "Sept"),
+  ])
+}
