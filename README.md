@@ -28,9 +28,9 @@ It has a table for each month, and the hours lit for each day, month and year. S
 | `--on` | Lamps go on as the sun sinks below this elevation. Sunset is -0.833, and civil dusk is -6. |
 | `--off` | Lamps go off as the sun rises to this one. It defaults to `--on`, and may be higher or lower. |
 | `--utc-offset` | The offset of standard time, such as `+05:30` or `-03:00`. |
-| `--dst-start`, `--dst-end` | When clocks go forward and back, if they do: `first`, `second`, `third`, `fourth` or `last` with a weekday, as in `'last Sun Mar 02:00'`, or a date, as in `'21 Mar 24:00'`. The time is what clocks show just before the change. |
+| `--dst-start`, `--dst-end` | When clocks go forward and back, if they do: `first`, `second`, `third`, `fourth` or `last` with a weekday, as in `'last Sun Mar 02:00'`, or a date, as in `'21 Mar 24:00'`. Names are in full or in three letters. The time is what clocks show just before the change. |
 | `--dst-shift` | How many minutes they move. The default is 60. |
-| `--dim` | A daily period in clock time, and its percentage of full power. It may be repeated, and **where periods overlap, the lowest power wins.** At 0 the lamps are off. |
+| `--dim` | A daily period in clock time, and its whole percentage of full power. Midnight is 00:00 as a start, and 00:00 or 24:00 as an end. It may be repeated, and **where periods overlap, the lowest power wins.** At 0 the lamps are off. |
 
 When clocks change, a dimming event happens as soon as the clock has reached or passed its time: on
 the first pass through a repeated hour, or at the jump over a skipped one.

@@ -32,8 +32,8 @@ pub Rule is Shown {
 }
 
 pub Rule is FromText {
-  misfit =
-    "has to be a day of every year and a time, such as 'last Sun Mar 02:00' or '21 Mar 24:00'"
+  misfit = "has to be a day of every year and a time up to 24:00, with names in full or in three"
+    + " letters, such as 'last Sun Mar 02:00' or '21 Mar 24:00'"
 
   fn read(text: Str) -> Rule? {
     lower = text.lower_ascii()

@@ -15,7 +15,8 @@ pub Period is Shown {
 }
 
 pub Period is FromText {
-  misfit = "has to be two different times and a power from 0 to 100, such as 23:00-05:00=50"
+  misfit = "has to be a start before 24:00, a different end up to 24:00 and a whole percentage"
+    + " from 0 to 100, such as 23:00-05:00=50"
 
   fn read(text: Str) -> Period? {
     (times, some(percent)) = text.cut('=') else return none

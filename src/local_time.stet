@@ -79,7 +79,7 @@ pub Offset is Shown {
 }
 
 pub Offset is FromText {
-  misfit = "has to be a sign, hours and minutes, such as +01:00 or -03:30"
+  misfit = "has to be a sign, hours and minutes, under 24 hours, such as +01:00 or -03:30"
 
   fn read(text: Str) -> Offset? {
     minutes = if text.strip_prefix("-") is some(behind) {
