@@ -49,14 +49,14 @@ minute, so a crossing that's undone within a minute may not be listed.
 
 The proofs start from the options once they've been read, and from the formula for the sun's
 elevation, whatever it gives. They end at the year's list of days and events, and at the text of
-each time. They're about runs that finish: that none crashes is only tested.
+each event's time. They're about runs that finish: that none crashes is only tested.
 
 **The clock**
 
-- The clocks change on the day and at the time that each daylight saving rule names, in the year and
-  the ones before and after, and at no other time. Options that have been read are refused only if
-  those rules are incomplete, put the clocks 24 hours ahead, or make two changes less than a
-  day apart.
+- The clocks take each daylight saving rule's offset on the day and at the time that it names, in
+  the year and the ones before and after, and change at no other time.
+- Options that have been read are refused only if those rules are incomplete, put the clocks
+  24 hours ahead, or make two changes less than a day apart.
 - Every date of the year is there once. Its day lasts from when the clock first reaches its midnight
   until it first reaches the next, so no minute is lost or counted twice.
 
@@ -86,15 +86,17 @@ each time. They're about runs that finish: that none crashes is only tested.
 **Printed times**
 
 - The text for an event's time, read with its row's date and offset where it has none of its own,
-  names exactly one instant, which is the event's. So does each time in the heading.
+  names exactly one instant, which is the event's.
 
 **Only tested**
 
 - The sun's position, against published examples, and to 0.02 degrees against the Astronomical
   Almanac's formulas from 1800 to 2200.
-- Reading the options' text. Daylight saving rules are also compared with the tz database.
+- Reading the options' text, and that the calendar is made from the settings that were read.
+  Daylight saving rules are also compared with the tz database.
 - That one year's calendar runs into the next, with rules that change the clocks around New Year.
-- The rest of the printed text: that each row has all of its events, their wording, the other
-  columns, the monthly tables and totals, the year's total, and the heading. Whole printed years,
-  from pole to pole, are read back and compared minute by minute with a plain model, which takes its
-  clock from the tz database but shares the formula for the sun.
+- The rest of the printed text: that each row has all of its events, their wording, the time in
+  "for the skipped 02:30", the other columns, the monthly tables and totals, the year's total, and
+  the heading with its changes of clocks. Whole printed years, from pole to pole, are read back and
+  compared minute by minute with a plain model, which takes its clock from the tz database but
+  shares the formula for the sun.
