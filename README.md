@@ -45,6 +45,10 @@ threshold, and half an hour or more at a pole. Elevations are of the sun's cente
 horizon, with no allowance for refraction, hills or weather. Times are rounded to the nearest
 minute, so a crossing that's undone within a minute may not be listed.
 
+If `--on` and `--off` differ, a graze of one can be worth hours, since it decides whether the other
+takes effect. At 61 north and 25 east with `--off -2`, 10 June 2027 is lit for 2h16m with
+`--on -6.02`, and not at all with `--on -6.03`.
+
 ## What's proved and what's tested
 
 The proofs start from the options once they've been read, and from the formula for the sun's
