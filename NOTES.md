@@ -7,10 +7,20 @@
 - **What does the sun's height call for between two different elevations?** Whatever the last
   crossing decided. If lamps go on at a higher sun than they go off, a polar sun can turn back
   between the two. Lamps then switch back as it recrosses the same elevation, since they would
-  otherwise stay off through a dark night, or on through a bright day.
+  otherwise stay off through a dark night, or on through a bright day. That makes dusk jump: with
+  `--on -2 --off -6`, Longyearbyen's lamps go on at 15:25 on 11 February 2027 and at 12:42 the next
+  day. At 89 north they're off from 9 to 12 March, and lit for 16 hours on the brighter 14th. The
+  alternatives are to refuse an `--on` above `--off`, or to switch at just one of them on such days.
 - **When does an event in a repeated or skipped hour happen?** As soon as the clock has reached or
   passed its time: on the first pass through a repeated hour, and at the jump over a skipped one.
-  So a dimming period that's wholly skipped is listed, start and end, but lasts no time.
+  So a dimming period that's wholly skipped is listed, start and end, but lasts no time. A skipped
+  gap between two periods at 0% is likewise listed as on and then off in the same minute.
+- **Should daylight saving rules that trade places between years be refused?** They're accepted,
+  with no warning. `--dst-start '28 Oct 02:00' --dst-end 'last Sun Oct 03:00'` puts 2027 on daylight
+  saving from New Year and not from 28 October, because in 2026 the end came before the start.
+- **Should thresholds that the sun stays between for over a year be refused?** They're accepted, and
+  then a year may not begin as the last one ended. At the North Pole with `--on -23.437 --off 30`,
+  2012 ends lit and 2013 begins off, with no event. It takes thresholds over 46 degrees apart.
 
 ## Rules that must always hold
 
