@@ -2,25 +2,7 @@
 
 ## Open questions about the spec
 
-- **Is there one elevation for both on and off, or one for each?** The spec can be read either way,
-  so there's one for each, and the one for off defaults to the one for on.
-- **What does the sun's height call for between two different elevations?** Whatever the last
-  crossing decided. If lamps go on at a higher sun than they go off, a polar sun can turn back
-  between the two. Lamps then switch back as it recrosses the same elevation, since they would
-  otherwise stay off through a dark night, or on through a bright day. That makes dusk jump: with
-  `--on -2 --off -6`, Longyearbyen's lamps go on at 15:25 on 11 February 2027 and at 12:42 the next
-  day. At 89 north they're off from 9 to 12 March, and lit for 16 hours on the brighter 14th. The
-  alternatives are to refuse an `--on` above `--off`, or to switch at just one of them on such days.
-- **When does an event in a repeated or skipped hour happen?** As soon as the clock has reached or
-  passed its time: on the first pass through a repeated hour, and at the jump over a skipped one.
-  So a dimming period that's wholly skipped is listed, start and end, but lasts no time. A skipped
-  gap between two periods at 0% is likewise listed as on and then off in the same minute.
-- **Should daylight saving rules that trade places between years be refused?** They're accepted,
-  with no warning. `--dst-start '28 Oct 02:00' --dst-end 'last Sun Oct 03:00'` puts 2027 on daylight
-  saving from New Year and not from 28 October, because in 2026 the end came before the start.
-- **Should thresholds that the sun stays between for over a year be refused?** They're accepted, and
-  then a year may not begin as the last one ended. At the North Pole with `--on -23.437 --off 30`,
-  2012 ends lit and 2013 begins off, with no event. It takes thresholds over 46 degrees apart.
+None.
 
 ## Rules that must always hold
 
@@ -31,19 +13,41 @@
 5. When clocks change, an event in the repeated or skipped hour happens exactly once.
 6. Every printed time names exactly one instant.
 7. The hours lit are what I'd get by following the events, with no minute lost or counted twice.
+8. A period dims on every night that I chose for it, and on no other. On an undimmed night, lamps
+   are at full power whenever the sun calls for them.
+9. A night is never split at midnight, even at the end of a week, season or year, or when clocks
+   change.
 
 ## Other rules
 
+- There's one elevation for on and one for off, which defaults to the one for on.
+- Between two different elevations, lamps stay as the last crossing left them. If they go on at a
+  higher sun than they go off, and a polar sun turns back between the two, they switch back as it
+  recrosses the same elevation. Such settings are accepted, though dusk or dawn can then jump.
+- Thresholds that the sun stays between for over a year are accepted, and then a year may not begin
+  as the last one ended. At the North Pole with `--on -23.437 --off 30`, 2012 ends lit and 2013
+  begins off, with no event. It takes thresholds over 46 degrees apart.
+- An event in a repeated or skipped hour happens as soon as the clock has reached or passed its
+  time. So a dimming period that's wholly skipped is listed, start and end, but lasts no time. A
+  skipped gap between two periods at 0% is likewise listed as on and then off in the same minute.
 - A day begins when the clock first reaches or passes its midnight. If clocks then go back across
   midnight, the repeated time belongs to the new day, and an event in it is printed with its date.
+- A night likewise begins when the clock first reaches or passes its noon. If clocks then go back
+  across noon, the repeated time belongs to the new night.
 - Only changes of power are listed. So a dimming period's start or end isn't, if it's by day or
   under a deeper period. If the sun switches the lamps in the same minute, only that is listed.
 - The year begins in the state that the sun left, looking back up to a year. If the sun was between
   the thresholds all that time, lamps are on if it's below the one for on.
 - A dimming period can't start at 24:00, or start and end at the same time. All day is 00:00-24:00.
 - Offsets, with or without daylight saving, are whole minutes and under 24 hours from universal time.
-- Daylight saving rules are taken to hold in the years before and after too. So 29 February is
-  refused, and so are rules that put two changes less than a day apart in any of the three years.
-- If the two rules trade places from one year to the next, the one that finds the clocks already at
-  its offset changes nothing, and isn't listed in the heading.
-- Only `--dim` may be given more than once.
+- Daylight saving rules are taken to hold in the years before and after too. So one for 29 February
+  is refused, and so are rules that put two changes less than a day apart in any of the three years.
+- Daylight saving rules that trade places between years are accepted, with no warning.
+  `--dst-start '28 Oct 02:00' --dst-end 'last Sun Oct 03:00'` puts 2027 on daylight saving from New
+  Year, because in 2026 the end came before the start. The rule that finds the clocks already at its
+  offset changes nothing, and isn't listed in the heading.
+- Clauses that leave a period no night, as in `in 1 May except 1 May`, are accepted.
+- As in a daylight saving rule, a day may have leading zeros, and any run of white space may stand
+  between words or around a list. A period can't begin with a space, or end with one if it has no
+  clause.
+- Only `--dim` and `--undimmed` may be given more than once.
