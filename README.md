@@ -49,6 +49,11 @@ If `--on` and `--off` differ, a graze of one can be worth hours, since it decide
 takes effect. At 61 north and 25 east with `--off -2`, 10 June 2027 is lit for 2h16m with
 `--on -6.02`, and not at all with `--on -6.03`.
 
+**With `--on` above `--off`, a polar dusk or dawn can jump by hours from one day to the next.** A
+sun that turns back between the two switches the lamps back as it recrosses the same one. With
+`--on -2 --off -6`, Longyearbyen's lamps go on at 15:25 on 11 February 2027, and at 12:42 the next
+day.
+
 ## What's proved and what's tested
 
 The proofs start from the options once they've been read, and from the formula for the sun's
