@@ -1,13 +1,7 @@
 // Yearly rules for daylight saving, and the clock changes that they lead to.
 import time
+import ./date_names { Week, Weekday, parse_month, parse_weekday, weekday_names }
 import ./local_time { Change, LocalClock, Offset, TimeOfDay, minutes_per_day }
-
-pub type Week = first | second | third | fourth | last
-pub type Weekday = Int where 1 <= it <= 7
-
-pub const weekday_names: [Str; 7] = [
-  "Monday", "Tuesday", "Wednesday", "Thursday", "Friday", "Saturday", "Sunday",
-]
 
 pub type DayOfMonth = fixed(time.Day) | weekday(Week, Weekday)
 
@@ -39,19 +33,10 @@ pub Rule is FromText {
     lower = text.lower_ascii()
     words = lower.words().list()
     [.., month_name, clock_time] = words else return none
-    month = time.Month.of(try number_of(month_name, time.month_names))
+    month = parse_month(month_name)
     day = parse_day(words[..words.size - 2], try month)
     Rule { day: try day, month: try month, time: try local_time.parse_time(clock_time) }
   }
-}
-
-// Counts from 1. The word may be a whole name or its first three letters.
-fn number_of(word: Str, names: [Str]) -> Int? {
-  index = names.find_where(name => {
-    word.equals_no_case_ascii(name) or word.equals_no_case_ascii(name.first_bytes(3))
-  })
-
-  index.map(found => found + 1)
 }
 
 fn parse_day(words: [Str], month: time.Month) -> DayOfMonth? {
@@ -60,7 +45,7 @@ fn parse_day(words: [Str], month: time.Month) -> DayOfMonth? {
       date = try time.Date.of(common_year, month, try digits.parse_digits(10))
       :fixed(date.day)
     }
-    [week, weekday] => :weekday(try Week.from_name(week), try number_of(weekday, weekday_names))
+    [week, weekday] => :weekday(try Week.from_name(week), try parse_weekday(weekday))
     else => none
   }
 }

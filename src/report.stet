@@ -1,7 +1,7 @@
 // Lays the calendar out as text, with a table for each month.
 import time
 import ./calendar { Day, Year, lists_its_offsets }
-import ./daylight_saving { weekday_names }
+import ./date_names { short_weekday }
 import ./dimming { Period, Power }
 import ./lamps { Event }
 import ./local_time {
@@ -123,7 +123,7 @@ fn row(day: Day) -> Text {
   if schedule.lit_minutes == 0 { events.insert(0, "off all day") }
 
   columns(
-    "{day.date} {weekday_names[day.date.weekday() - 1].first_bytes(3)}",
+    "{day.date} {short_weekday(day.date.weekday())}",
     if day.offsets is [only] { "{only}" } else { "changes" },
     hours(schedule.lit_minutes),
     if schedule.opening_power == 0 { "off" } else { "{schedule.opening_power}%" },
