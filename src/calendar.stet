@@ -2,7 +2,7 @@
 part proofs/whole_year
 
 import time
-import ./dimming { Period }
+import ./dimming { Plan }
 import ./lamps { Event, Schedule, are_right, closing_power, wanted_power }
 import ./local_time { Instant, LocalClock, Offset, midnight, minutes_per_day }
 import ./timeline { Minute, Site, follows_the_clock, is_unbroken, timer_passes }
@@ -50,29 +50,29 @@ spec fn is_right(
   events: [Event],
   lit_minutes: Int,
   minutes: [Minute],
-  periods: [Period],
+  plan: Plan,
 ) -> Bool {
   opaque
-  are_right(opening_power, events, minutes, periods)
-    and lit_minutes == minutes[1..].count(minute => wanted_power(minute, periods) > 0)
+  are_right(opening_power, events, minutes, plan)
+    and lit_minutes == minutes[1..].count(minute => wanted_power(minute, plan) > 0)
 }
 
-spec fn is_right_alone(day: Day, minutes: [Minute], periods: [Period]) -> Bool {
+spec fn is_right_alone(day: Day, minutes: [Minute], plan: Plan) -> Bool {
   opaque
   schedule = day.schedule
   own_minutes = minutes_of(minutes, day, day)
-  is_right(schedule.opening_power, schedule.events, schedule.lit_minutes, own_minutes, periods)
+  is_right(schedule.opening_power, schedule.events, schedule.lit_minutes, own_minutes, plan)
 }
 
 // The days are right when they're read as one list, so no event or lit minute is in two of them or
 // in none. Each begins at the power at which the last one ended.
-spec fn are_right_together(days: [Day], minutes: [Minute], periods: [Period]) -> Bool {
+spec fn are_right_together(days: [Day], minutes: [Minute], plan: Plan) -> Bool {
   opaque
   first = days.first() else return false
   events = days.flat_map(day => day.schedule.events)
   lit_minutes = days.sum(day => day.schedule.lit_minutes)
   all_minutes = minutes_of(minutes, first, days[days.size - 1])
-  is_right(first.schedule.opening_power, events, lit_minutes, all_minutes, periods)
+  is_right(first.schedule.opening_power, events, lit_minutes, all_minutes, plan)
     and every i in 1..days.size {
       eve = days[i - 1].schedule
       days[i].schedule.opening_power == closing_power(eve.opening_power, eve.events)
@@ -83,16 +83,16 @@ spec fn are_right_together(days: [Day], minutes: [Minute], periods: [Period]) ->
 // let the timer see all that the clock has shown of what it jumps over on the first day.
 const margin = 3 * minutes_per_day
 
-pub fn year(site: Site, periods: [Period], year: Year) -> List<Day> {
+pub fn year(site: Site, plan: Plan, year: Year) -> List<Day> {
   spec new_year = time.Date { year, month: 1, day: 1 }
   claim every day in result { lists_its_offsets(day) }
   claim result.size == if time.is_leap_year(year) { 366 } else { 365 }
-  claim identical(result, days(site, periods, new_year, time.Date { year, month: 12, day: 31 }))
+  claim identical(result, days(site, plan, new_year, time.Date { year, month: 12, day: 31 }))
 
-  days(site, periods, time.Date { year, month: 1, day: 1 }, time.Date { year, month: 12, day: 31 })
+  days(site, plan, time.Date { year, month: 1, day: 1 }, time.Date { year, month: 12, day: 31 })
 }
 
-fn days(site: Site, periods: [Period], first: time.Date, last: time.Date) -> List<Day> {
+fn days(site: Site, plan: Plan, first: time.Date, last: time.Date) -> List<Day> {
   require first <= last
 
   // Every date is there once, and no minute is lost or counted twice between one and the next.
@@ -110,31 +110,31 @@ fn days(site: Site, periods: [Period], first: time.Date, last: time.Date) -> Lis
   claim every day in result { lists_its_offsets(day) }
 
   spec around = timeline.minutes(site, midnight(first) - margin, midnight(last) + margin)
-  claim every day in result { is_right_alone(day, around, periods) }
-  claim are_right_together(result, around, periods)
+  claim every day in result { is_right_alone(day, around, plan) }
+  claim are_right_together(result, around, plan)
 
   minutes = timeline.minutes(site, midnight(first) - margin, midnight(last) + margin)
   proof time.epoch_day_is_monotonic(last, first)
-  found = first.through(last).map(date => day_of(date, minutes, periods))
+  found = first.through(last).map(date => day_of(date, minutes, plan))
   prove every day in found {
     runs_to_midnight(day, site.clock)
       and every event in day.schedule.events { is_on_time(event, day, site.clock) }
   } by {
-    keeps_time(day, minutes, site.clock, periods)
+    keeps_time(day, minutes, site.clock, plan)
   }
 
-  proof join_days(found, minutes, periods)
+  proof join_days(found, minutes, plan)
   found
 }
 
 // A day begins when the timer reaches its midnight, so it begins just once, even if the clock skips
 // that time or goes back across it.
-fn day_of(date: time.Date, minutes: [Minute], periods: [Period]) -> Day {
+fn day_of(date: time.Date, minutes: [Minute], plan: Plan) -> Day {
   proved require is_unbroken(minutes)
   proved require minutes.size > 0 and minutes[0].timer < midnight(date)
   proved require minutes[minutes.size - 1].timer >= midnight(date) + 1440
   claim lists_its_offsets(result)
-  claim result.date == date and is_right_alone(result, minutes, periods)
+  claim result.date == date and is_right_alone(result, minutes, plan)
   claim timer_passes(minutes, time.epoch_day(date) * 1440, result.start)
   claim timer_passes(minutes, (time.epoch_day(date) + 1) * 1440, result.start + result.minutes)
 
@@ -149,6 +149,6 @@ fn day_of(date: time.Date, minutes: [Minute], periods: [Period]) -> Day {
     start: minutes[start].at,
     minutes: end - start,
     offsets,
-    schedule: lamps.schedule(with_previous, periods),
+    schedule: lamps.schedule(with_previous, plan),
   }
 }

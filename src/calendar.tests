@@ -1,4 +1,5 @@
 import ./daylight_saving { DaylightSaving, Rule }
+import ./dimming { Period }
 import ./local_time { Change }
 import ./photocell { Thresholds }
 import ./sun { Place }
@@ -24,7 +25,7 @@ fn cave(start: Str, end: Str, year: Year) -> Site {
 }
 
 fn lit_hours(site: Site, first: Str, last: Str) -> List<F64> {
-  days(site, [], date(first), date(last)).map(day => F64(day.schedule.lit_minutes) / 60.0)
+  days(site, Plan {}, date(first), date(last)).map(day => F64(day.schedule.lit_minutes) / 60.0)
 }
 
 test "a polar night is lit throughout and a polar day never is, with no events" {
@@ -35,7 +36,7 @@ test "a polar night is lit throughout and a polar day never is, with no events" 
     (-90.0, "2027-06-21", 1440),
   )
 
-  schedule = days(site_at(latitude, 15.6, utc), [], date(when), date(when))[0].schedule
+  schedule = days(site_at(latitude, 15.6, utc), Plan {}, date(when), date(when))[0].schedule
   expect schedule.events == [] and schedule.lit_minutes == lit_minutes
 }
 
@@ -49,10 +50,10 @@ test "a day on which clocks change has 23 or 25 hours, even if that's at or acro
 }
 
 test "an event that's skipped at New Year is in just one of the years" {
-  periods = [Period { start: 23 * 60 + 45, end: 300, power: 50 }]
+  plan = Plan { periods: [Period { start: 23 * 60 + 45, end: 300, power: 50 }] }
   (eve, new_year) = (date("2026-12-31"), date("2027-01-01"))
-  ending = days(cave("31 Dec 23:30", "1 Jun 02:00", 2026), periods, eve, eve)[0]
-  beginning = days(cave("31 Dec 23:30", "1 Jun 02:00", 2027), periods, new_year, new_year)[0]
+  ending = days(cave("31 Dec 23:30", "1 Jun 02:00", 2026), plan, eve, eve)[0]
+  beginning = days(cave("31 Dec 23:30", "1 Jun 02:00", 2027), plan, new_year, new_year)[0]
   expect ending.schedule.events.map(event => Int(event.after)) == [100]
   expect beginning.schedule.events.map(event => Int(event.after)) == [50, 100, 50]
 }
@@ -60,7 +61,7 @@ test "an event that's skipped at New Year is in just one of the years" {
 test "the farthest offsets still give a whole day" {
   clock = LocalClock { first: Offset { minutes: each(-1439, 1439) } }
   leap_day = date("2028-02-29")
-  expect days(site_at(0.0, 0.0, clock), [], leap_day, leap_day)[0].minutes == 1440
+  expect days(site_at(0.0, 0.0, clock), Plan {}, leap_day, leap_day)[0].minutes == 1440
 }
 
 test "an event isn't listed again after the clock has gone back and forth by nearly two days" {
@@ -76,9 +77,9 @@ test "an event isn't listed again after the clock has gone back and forth by nea
     clock: LocalClock { first: ahead, changes },
   }
 
-  periods = [Period { start: 720, end: 1440, power: 50 }]
-  both = days(site, periods, date("2026-12-30"), date("2027-01-01"))
-  alone = days(site, periods, date("2027-01-01"), date("2027-01-01"))
+  plan = Plan { periods: [Period { start: 720, end: 1440, power: 50 }] }
+  both = days(site, plan, date("2026-12-30"), date("2027-01-01"))
+  alone = days(site, plan, date("2027-01-01"), date("2027-01-01"))
   expect alone[0] == both[2]
 }
 
@@ -117,8 +118,9 @@ test "one year's calendar runs into the next, however the clocks change around N
   old_clock = saving.clock(standard, year - 1) catch _ { return }
   new_clock = saving.clock(standard, year) catch _ { return }
   (eve, new_year) = (date("{year - 1}-12-31"), date("{year}-01-01"))
-  ending = days(site_at(50.0, 0.0, old_clock), [period], eve, eve)[0]
-  beginning = days(site_at(50.0, 0.0, new_clock), [period], new_year, new_year)[0]
+  plan = Plan { periods: [period] }
+  ending = days(site_at(50.0, 0.0, old_clock), plan, eve, eve)[0]
+  beginning = days(site_at(50.0, 0.0, new_clock), plan, new_year, new_year)[0]
 
   expect ending.minutes > 0 and beginning.minutes > 0
   expect beginning.start == ending.start + ending.minutes

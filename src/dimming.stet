@@ -49,16 +49,20 @@ pub fn Period.covers(self, reading: Reading) -> Bool {
   is_covered
 }
 
+// All that the engineer has asked for in the way of dimming.
+pub data Plan { periods: List<Period> = [] }
+
 // Where periods overlap, the lowest power wins, so their order doesn't matter.
-pub fn allowed_power(periods: [Period], reading: Reading) -> Power {
-  claim every period in periods {
+pub fn allowed_power(plan: Plan, reading: Reading) -> Power {
+  claim every period in plan.periods {
     if period.covers(reading) { result <= period.power }
   }
 
-  claim result == 100 or any period in periods { period.covers(reading) and result == period.power }
+  claim result == 100
+    or any period in plan.periods { period.covers(reading) and result == period.power }
 
   var lowest: Power = full_power
-  for period in periods {
+  for period in plan.periods {
     if period.covers(reading) { lowest = min(lowest, period.power) }
   }
 

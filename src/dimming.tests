@@ -1,7 +1,7 @@
 // Returns the power at each of the times.
 fn powers(periods: [Str], times: [Str]) -> List<Int> {
-  parsed = periods.map(text => Period.read(text) else panic("that's a period"))
-  times.map(time => Int(allowed_power(parsed, parse_time(time) else panic("that's a time"))))
+  plan = Plan { periods: periods.map(text => Period.read(text) else panic("that's a period")) }
+  times.map(time => Int(allowed_power(plan, parse_time(time) else panic("that's a time"))))
 }
 
 test "a period includes its start and not its end" {

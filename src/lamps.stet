@@ -1,7 +1,7 @@
 // What the lamps do over a run of minutes: the sun switches them, and the timer dims them.
 part proofs/joining
 
-import ./dimming { Period, Power, allowed_power }
+import ./dimming { Plan, Power, allowed_power }
 import ./local_time { Instant, Offset, Reading }
 import ./timeline { Minute, is_unbroken }
 
@@ -11,8 +11,8 @@ pub data Event { at: Instant, offset: Offset, before: Power, after: Power, due: 
 
 pub data Schedule { opening_power: Power, events: List<Event>, lit_minutes: Int }
 
-fn power_in(minute: Minute, periods: [Period]) -> Power {
-  if minute.is_night { allowed_power(periods, minute.timer) } else { 0 }
+fn power_in(minute: Minute, plan: Plan) -> Power {
+  if minute.is_night { allowed_power(plan, minute.timer) } else { 0 }
 }
 
 // The power that someone would have at `at` by obeying the events in the order listed.
@@ -24,28 +24,28 @@ spec fn obeyed(opening_power: Int, events: [Event], at: Int) -> Int {
 spec fn times_listed(events: [Event], due: Int) -> Int { events.count(event => event.due == due) }
 
 // The timer passes `due` in the night between these minutes, and the allowed power changes there.
-spec fn falls_due(previous: Minute, now: Minute, periods: [Period], due: Int) -> Bool {
+spec fn falls_due(previous: Minute, now: Minute, plan: Plan, due: Int) -> Bool {
   previous.is_night
     and now.is_night
     and previous.timer < due <= now.timer
-    and allowed_power(periods, due - 1) != allowed_power(periods, due)
+    and allowed_power(plan, due - 1) != allowed_power(plan, due)
 }
 
 // The allowed power at night, and none by day.
-pub spec fn wanted_power(minute: Minute, periods: [Period]) -> Int {
-  if minute.is_night { allowed_power(periods, minute.timer) } else { 0 }
+pub spec fn wanted_power(minute: Minute, plan: Plan) -> Int {
+  if minute.is_night { allowed_power(plan, minute.timer) } else { 0 }
 }
 
 // Either the sun has switched the lamps or dimming has fallen due, and by day they only go off. The
 // event has the powers on either side of that, which differ.
-spec fn is_caused(event: Event, previous: Minute, now: Minute, periods: [Period]) -> Bool {
+spec fn is_caused(event: Event, previous: Minute, now: Minute, plan: Plan) -> Bool {
   has_cause = match event.due {
-    some(due) => falls_due(previous, now, periods, due)
-      and event.before == allowed_power(periods, due - 1)
-      and event.after == allowed_power(periods, due)
+    some(due) => falls_due(previous, now, plan, due)
+      and event.before == allowed_power(plan, due - 1)
+      and event.after == allowed_power(plan, due)
     none => previous.is_night != now.is_night
-      and event.before == wanted_power(previous, periods)
-      and event.after == wanted_power(now, periods)
+      and event.before == wanted_power(previous, plan)
+      and event.after == wanted_power(now, plan)
   }
 
   has_cause
@@ -79,35 +79,33 @@ spec fn is_in_order(events: [Event]) -> Bool {
 }
 
 // Returns the events at the start of `now`. There's more than one only if the clock jumps.
-fn events_between(previous: Minute, now: Minute, periods: [Period]) -> List<Event> {
+fn events_between(previous: Minute, now: Minute, plan: Plan) -> List<Event> {
   require previous.timer <= now.timer
-  claim every event in result { is_caused(event, previous, now, periods) }
-  claim is_in_order(result) and is_chained(power_in(previous, periods), result)
-  claim closing_power(power_in(previous, periods), result) == power_in(now, periods)
+  claim every event in result { is_caused(event, previous, now, plan) }
+  claim is_in_order(result) and is_chained(power_in(previous, plan), result)
+  claim closing_power(power_in(previous, plan), result) == power_in(now, plan)
   claim every due in previous.timer + 1..=now.timer {
-    times_listed(result, due) == if falls_due(previous, now, periods, due) { 1 } else { 0 }
+    times_listed(result, due) == if falls_due(previous, now, plan, due) { 1 } else { 0 }
   }
 
   var events = List<Event>()
   if previous.is_night != now.is_night {
-    (before, after) = (power_in(previous, periods), power_in(now, periods))
+    (before, after) = (power_in(previous, plan), power_in(now, plan))
     if before != after {
       events.push(Event { at: now.at, offset: now.offset, before, after, due: none })
     }
   } else if now.is_night {
     for due in previous.timer + 1..now.timer + 1 {
       invariant every event in events {
-        is_caused(event, previous, now, periods) and event.due is some(listed) and listed < due
+        is_caused(event, previous, now, plan) and event.due is some(listed) and listed < due
       }
 
-      invariant closing_power(power_in(previous, periods), events)
-        == allowed_power(periods, due - 1)
+      invariant closing_power(power_in(previous, plan), events) == allowed_power(plan, due - 1)
       invariant every passed in previous.timer + 1..due {
-        times_listed(events, passed)
-          == if falls_due(previous, now, periods, passed) { 1 } else { 0 }
+        times_listed(events, passed) == if falls_due(previous, now, plan, passed) { 1 } else { 0 }
       }
 
-      (before, after) = (allowed_power(periods, due - 1), allowed_power(periods, due))
+      (before, after) = (allowed_power(plan, due - 1), allowed_power(plan, due))
       if before != after {
         events.push(Event { at: now.at, offset: now.offset, before, after, due })
       }
@@ -118,9 +116,9 @@ fn events_between(previous: Minute, now: Minute, periods: [Period]) -> List<Even
 }
 
 // The event is at one of the minutes, and has a cause there.
-pub spec fn is_called_for(event: Event, minutes: [Minute], periods: [Period]) -> Bool {
+pub spec fn is_called_for(event: Event, minutes: [Minute], plan: Plan) -> Bool {
   i = event.at - minutes[0].at
-  1 <= i < minutes.size and is_caused(event, minutes[i - 1], minutes[i], periods)
+  1 <= i < minutes.size and is_caused(event, minutes[i - 1], minutes[i], plan)
 }
 
 // Obeying the events gives the allowed power all night, and none by day.
@@ -128,35 +126,30 @@ spec fn gives_wanted_power(
   opening_power: Int,
   events: [Event],
   minutes: [Minute],
-  periods: [Period],
+  plan: Plan,
 ) -> Bool {
   every minute in minutes {
-    obeyed(opening_power, events, minute.at) == wanted_power(minute, periods)
+    obeyed(opening_power, events, minute.at) == wanted_power(minute, plan)
   }
 }
 
 // A dimming event happens exactly once, however the timer jumps or waits.
-spec fn lists_each_once(events: [Event], minutes: [Minute], periods: [Period]) -> Bool {
+spec fn lists_each_once(events: [Event], minutes: [Minute], plan: Plan) -> Bool {
   every i in 1..minutes.size {
     every due in minutes[i - 1].timer + 1..=minutes[i].timer {
-      if falls_due(minutes[i - 1], minutes[i], periods, due) { times_listed(events, due) == 1 }
+      if falls_due(minutes[i - 1], minutes[i], plan, due) { times_listed(events, due) == 1 }
     }
   }
 }
 
 // All that has to hold of the events over a run of minutes, be it a day or a year.
-pub spec fn are_right(
-  opening_power: Int,
-  events: [Event],
-  minutes: [Minute],
-  periods: [Period],
-) -> Bool {
+pub spec fn are_right(opening_power: Int, events: [Event], minutes: [Minute], plan: Plan) -> Bool {
   minutes.size > 0
-    and opening_power == wanted_power(minutes[0], periods)
-    and closing_power(opening_power, events) == wanted_power(minutes[minutes.size - 1], periods)
-    and gives_wanted_power(opening_power, events, minutes, periods)
-    and (every event in events { is_called_for(event, minutes, periods) })
-    and lists_each_once(events, minutes, periods)
+    and opening_power == wanted_power(minutes[0], plan)
+    and closing_power(opening_power, events) == wanted_power(minutes[minutes.size - 1], plan)
+    and gives_wanted_power(opening_power, events, minutes, plan)
+    and (every event in events { is_called_for(event, minutes, plan) })
+    and lists_each_once(events, minutes, plan)
     and is_in_order(events)
     and is_chained(opening_power, events)
 }
@@ -176,23 +169,23 @@ proof fn obeying_more(opening_power: Int, events: [Event], more: [Event], now: I
 }
 
 // `minutes[0]` is the minute before the schedule begins, and only gives its opening power.
-pub fn schedule(minutes: [Minute], periods: [Period]) -> Schedule {
+pub fn schedule(minutes: [Minute], plan: Plan) -> Schedule {
   require minutes.size > 0
   proved require is_unbroken(minutes)
 
-  claim are_right(result.opening_power, result.events, minutes, periods)
+  claim are_right(result.opening_power, result.events, minutes, plan)
   claim result.lit_minutes
     == minutes[1..].count(minute => obeyed(result.opening_power, result.events, minute.at) > 0)
-  claim result.lit_minutes == minutes[1..].count(minute => wanted_power(minute, periods) > 0)
+  claim result.lit_minutes == minutes[1..].count(minute => wanted_power(minute, plan) > 0)
 
-  opening_power = power_in(minutes[0], periods)
+  opening_power = power_in(minutes[0], plan)
   var events = List<Event>(), lit_minutes = 0
   for i in 1..minutes.size {
     invariant every j in 0..minutes.size {
-      obeyed(opening_power, events, minutes[j].at) == power_in(minutes[min(j, i - 1)], periods)
+      obeyed(opening_power, events, minutes[j].at) == power_in(minutes[min(j, i - 1)], plan)
     }
 
-    invariant lit_minutes == minutes[1..i].count(minute => power_in(minute, periods) > 0)
+    invariant lit_minutes == minutes[1..i].count(minute => power_in(minute, plan) > 0)
     invariant is_in_order(events) and is_chained(opening_power, events)
     invariant every event in events { event.at <= minutes[i - 1].at }
     invariant every event in events {
@@ -201,19 +194,19 @@ pub fn schedule(minutes: [Minute], periods: [Period]) -> Schedule {
 
     invariant every j in 1..i {
       every due in minutes[j - 1].timer + 1..=minutes[j].timer {
-        if falls_due(minutes[j - 1], minutes[j], periods, due) { times_listed(events, due) == 1 }
+        if falls_due(minutes[j - 1], minutes[j], plan, due) { times_listed(events, due) == 1 }
       }
     }
 
-    more = events_between(minutes[i - 1], minutes[i], periods)
+    more = events_between(minutes[i - 1], minutes[i], plan)
     prove every j in 0..minutes.size {
-      obeyed(opening_power, events + more, minutes[j].at) == power_in(minutes[min(j, i)], periods)
+      obeyed(opening_power, events + more, minutes[j].at) == power_in(minutes[min(j, i)], plan)
     } by {
       obeying_more(opening_power, events, more, minutes[i].at, minutes[j].at)
     }
 
     events.append(more)
-    if power_in(minutes[i], periods) > 0 { lit_minutes += 1 }
+    if power_in(minutes[i], plan) > 0 { lit_minutes += 1 }
   }
 
   Schedule { opening_power, events, lit_minutes }

@@ -1,3 +1,5 @@
+import ./dimming { Period }
+
 // Each minute is a timer's reading, and whether it's night.
 fn minutes_of(steps: [(Int, Bool)]) -> List<Minute> {
   List.filled_by(steps.size, at => {
@@ -10,7 +12,7 @@ fn night(timers: [Int]) -> List<Minute> { minutes_of(timers.map(timer => (timer,
 
 // Lists each event's instant and its new power.
 fn changes(minutes: [Minute], periods: [Period]) -> List<(Int, Int)> {
-  schedule(minutes, periods).events.map(event => (event.at, Int(event.after)))
+  schedule(minutes, Plan { periods }).events.map(event => (event.at, Int(event.after)))
 }
 
 const half = Period { start: 10, end: 20, power: 50 }
@@ -48,6 +50,8 @@ test "a jump at dawn or dusk only switches the lamps" {
 }
 
 test "dimmed minutes count as lit, unless the power is 0" {
-  expect schedule(night([8, 9, 10, 11]), [half]).lit_minutes == 3
-  expect schedule(night([8, 9, 10, 11]), [Period { ..half, power: 0 }]).lit_minutes == 1
+  expect schedule(night([8, 9, 10, 11]), Plan { periods: [half] }).lit_minutes == 3
+  expect schedule(night([8, 9, 10, 11]), Plan {
+    periods: [Period { ..half, power: 0 }],
+  }).lit_minutes == 1
 }

@@ -3,7 +3,7 @@ import cli
 import io
 import ./calendar { Year }
 import ./daylight_saving { DaylightSaving, Rule }
-import ./dimming { Period }
+import ./dimming { Period, Plan }
 import ./local_time { LocalClock, Offset, OffsetMinutes, minutes_per_day }
 import ./photocell { Thresholds }
 import ./report
@@ -89,7 +89,8 @@ fn Options.site(self) -> Site {
 fn main() -> u8 {
   options = cli.read<Options>("lamps", reject_repeats: true) catch e { return cli.report(e) }
   site = options.site() catch e { return cli.report(e) }
-  io.write_stdout(report.text(site, options.dim, options.year)) catch e {
+  plan = Plan { periods: options.dim }
+  io.write_stdout(report.text(site, plan, options.year)) catch e {
     return io.report(3, "lamps: the calendar is incomplete: {e}")
   }
 

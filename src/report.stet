@@ -2,16 +2,16 @@
 import time
 import ./calendar { Day, Year, lists_its_offsets }
 import ./date_names { short_weekday }
-import ./dimming { Period, Power }
+import ./dimming { Plan, Power }
 import ./lamps { Event }
 import ./local_time {
   Instant, LocalClock, Offset, date_of, format_time, minutes_shown, offset_shown, time_of,
 }
 import ./timeline { Site }
 
-pub fn text(site: Site, periods: [Period], year: Year) -> Text {
-  days = calendar.year(site, periods, year)
-  var report = heading(site, periods, year)
+pub fn text(site: Site, plan: Plan, year: Year) -> Text {
+  days = calendar.year(site, plan, year)
+  var report = heading(site, plan, year)
   for month in days.chunks_by(day => day.date.month) {
     name = time.month_names[month[0].date.month - 1]
     report.add("\n{name} {year}\n")
@@ -24,9 +24,14 @@ pub fn text(site: Site, periods: [Period], year: Year) -> Text {
 }
 
 // Repeats the settings, so that a printed calendar can be checked and a wrong sign stands out.
-fn heading(site: Site, periods: [Period], year: Year) -> Text {
+fn heading(site: Site, plan: Plan, year: Year) -> Text {
   (latitude, longitude) = (site.place.latitude, site.place.longitude)
-  dimming = if periods.is_empty() { "none" } else { periods.map(period => "{period}").join(", ") }
+  dimming = if plan.periods.is_empty() {
+    "none"
+  } else {
+    plan.periods.map(period => "{period}").join(", ")
+  }
+
   """
     Streetlight calendar for {year}
 

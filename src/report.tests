@@ -1,4 +1,5 @@
 import ./daylight_saving { DaylightSaving, Rule }
+import ./dimming { Period }
 import ./lamps { Schedule }
 import ./photocell { Thresholds }
 import ./sun { Place }
@@ -92,7 +93,7 @@ test "the heading repeats the settings" {
   }
 
   periods = [Period { start: 1380, end: 300, power: 50 }, Period { start: 60, end: 1440, power: 0 }]
-  expect heading(site, periods, 2027).lines()[..8].join("\n") == """
+  expect heading(site, Plan { periods }, 2027).lines()[..8].join("\n") == """
     Streetlight calendar for 2027
 
     Place    33.5 degrees south, 18.25 degrees east
@@ -102,7 +103,7 @@ test "the heading repeats the settings" {
     Clocks   2027-04-04 03:00+02:00 becomes 2027-04-04 02:00+01:00
              2027-10-03 02:00+01:00 becomes 2027-10-03 03:00+02:00
     """
-  expect heading(site, [], 2027).lines()[5] == "Dimming  none"
+  expect heading(site, Plan {}, 2027).lines()[5] == "Dimming  none"
   expect angle(0.0, "east", "west") == "0 degrees east"
 }
 

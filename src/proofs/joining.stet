@@ -8,9 +8,9 @@ spec fn lie_between(events: [Event], after: Minute, last: Minute) -> Bool {
   }
 }
 
-proof fn stay_inside(events: [Event], part: [Minute], periods: [Period]) {
+proof fn stay_inside(events: [Event], part: [Minute], plan: Plan) {
   require part.size > 0 and is_unbroken(part)
-  require every event in events { is_called_for(event, part, periods) }
+  require every event in events { is_called_for(event, part, plan) }
   claim lie_between(events, part[0], part[part.size - 1])
 }
 
@@ -20,35 +20,27 @@ proof fn joined_powers(
   late: [Event],
   minutes: [Minute],
   cut: Int,
-  periods: [Period],
+  plan: Plan,
 ) {
   require 0 <= cut < minutes.size and is_unbroken(minutes)
   require lie_between(early, minutes[0], minutes[cut])
   require lie_between(late, minutes[cut], minutes[minutes.size - 1])
-  require gives_wanted_power(opening_power, early, minutes[..cut + 1], periods)
-  require gives_wanted_power(closing_power(opening_power, early), late, minutes[cut..], periods)
-  claim gives_wanted_power(opening_power, early + late, minutes, periods)
+  require gives_wanted_power(opening_power, early, minutes[..cut + 1], plan)
+  require gives_wanted_power(closing_power(opening_power, early), late, minutes[cut..], plan)
+  claim gives_wanted_power(opening_power, early + late, minutes, plan)
 }
 
-proof fn joined_counts(
-  early: [Event],
-  late: [Event],
-  minutes: [Minute],
-  cut: Int,
-  periods: [Period],
-) {
+proof fn joined_counts(early: [Event], late: [Event], minutes: [Minute], cut: Int, plan: Plan) {
   require 0 <= cut < minutes.size and is_unbroken(minutes)
   require lie_between(early, minutes[0], minutes[cut])
   require lie_between(late, minutes[cut], minutes[minutes.size - 1])
-  require lists_each_once(early, minutes[..cut + 1], periods)
-  require lists_each_once(late, minutes[cut..], periods)
-  claim lists_each_once(early + late, minutes, periods)
+  require lists_each_once(early, minutes[..cut + 1], plan)
+  require lists_each_once(late, minutes[cut..], plan)
+  claim lists_each_once(early + late, minutes, plan)
 
   prove every i in 1..minutes.size {
     every due in minutes[i - 1].timer + 1..=minutes[i].timer {
-      if falls_due(minutes[i - 1], minutes[i], periods, due) {
-        times_listed(early + late, due) == 1
-      }
+      if falls_due(minutes[i - 1], minutes[i], plan, due) { times_listed(early + late, due) == 1 }
     }
   }
 }
@@ -61,15 +53,15 @@ pub proof fn joined(
   late: [Event],
   minutes: [Minute],
   cut: Int,
-  periods: [Period],
+  plan: Plan,
 ) {
   require 0 <= cut < minutes.size and is_unbroken(minutes)
-  require are_right(opening_power, early, minutes[..cut + 1], periods)
-  require are_right(next_power, late, minutes[cut..], periods)
-  claim are_right(opening_power, early + late, minutes, periods)
+  require are_right(opening_power, early, minutes[..cut + 1], plan)
+  require are_right(next_power, late, minutes[cut..], plan)
+  claim are_right(opening_power, early + late, minutes, plan)
 
-  stay_inside(early, minutes[..cut + 1], periods)
-  stay_inside(late, minutes[cut..], periods)
-  joined_powers(opening_power, early, late, minutes, cut, periods)
-  joined_counts(early, late, minutes, cut, periods)
+  stay_inside(early, minutes[..cut + 1], plan)
+  stay_inside(late, minutes[cut..], plan)
+  joined_powers(opening_power, early, late, minutes, cut, plan)
+  joined_counts(early, late, minutes, cut, plan)
 }
