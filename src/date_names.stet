@@ -24,3 +24,4 @@ fn number_of(word: Str, names: [Str]) -> Int? {
 }
 
 pub fn short_weekday(weekday: Weekday) -> Text { weekday_names[weekday - 1].first_bytes(3) }
+pub fn short_month(month: time.Month) -> Text { time.month_names[month - 1].first_bytes(3) }

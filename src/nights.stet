@@ -1,0 +1,93 @@
+// Nights, and the lists that choose among them. A night is known by the date on which it begins.
+import time
+import ./date_names { Week, Weekday, parse_month, parse_weekday, short_month, short_weekday }
+
+// A date in any year. Unlike in a daylight saving rule, it may be 29 February.
+pub data MonthDay { month: time.Month, day: time.Day } where day <= longest_month(month)
+
+const leap_year = 2000
+
+fn longest_month(month: time.Month) -> Int { time.days_in_month(leap_year, month) }
+
+pub MonthDay is Shown {
+  fn text(self) -> Text { "{@day} {short_month(@month)}" }
+}
+
+fn parse_month_day(text: Str) -> MonthDay? {
+  [digits, month] = text.words().list() else return none
+  date = try time.Date.of(leap_year, try parse_month(month), try digits.parse_digits(10))
+  MonthDay { month: date.month, day: date.day }
+}
+
+// A range with equal ends chooses the same night as `one`, but the heading repeats it as given.
+pub type DateItem = one(MonthDay) | range(MonthDay, MonthDay) | weekday(Week, Weekday, time.Month)
+
+pub DateItem is Shown {
+  fn text(self) -> Text {
+    match self {
+      :one(only) => "{only}"
+      :range(first, last) => "{first}-{last}"
+      :weekday(week, weekday, month) => "{week.name} {short_weekday(weekday)} {short_month(month)}"
+    }
+  }
+}
+
+fn parse_date_item(text: Str) -> DateItem? {
+  if text.cut('-') is (first, some(last)) {
+    :range(try parse_month_day(first), try parse_month_day(last))
+  } else if text.words().list() is [week, weekday, month] {
+    :weekday(
+      try Week.from_name(week.lower_ascii()),
+      try parse_weekday(weekday),
+      try parse_month(month),
+    )
+  } else {
+    :one(try parse_month_day(text))
+  }
+}
+
+// Comparing months and days needs no special case for a year that has no 29 February.
+fn DateItem.matches(self, night: time.Date) -> Bool {
+  day = (night.month, night.day)
+  match self {
+    :one(only) => day == (only.month, only.day)
+    :range(first, last) => {
+      start = (first.month, first.day)
+      end = (last.month, last.day)
+      if start <= end { start <= day <= end } else { start <= day or day <= end }
+    }
+    :weekday(week, weekday, month) =>
+      night.month == month and night.weekday() == weekday and is_in_week(night, week)
+  }
+}
+
+fn is_in_week(date: time.Date, week: Week) -> Bool {
+  if week is :last {
+    date.day + 7 > time.days_in_month(date.year, date.month)
+  } else {
+    (date.day - 1) / 7 == Int(week)
+  }
+}
+
+pub data Dates { items: List<DateItem> } where items.size > 0
+
+pub Dates is Shown {
+  fn text(self) -> Text { @items.map(item => "{item}").join(",") }
+}
+
+// For the message of any option that takes dates.
+pub const allowed_dates = "real dates such as '24 Dec' or '29 Feb', ranges of those such as"
+  + " '1 Oct-31 Mar', or days such as 'last Sat Aug' (first to fourth or last, and not in a range),"
+  + " separated by commas, with no empty item and with names in full or in three letters"
+
+pub Dates is FromText {
+  misfit = "has to be " + allowed_dates
+
+  fn read(text: Str) -> Dates? {
+    var items = List<DateItem>()
+    for item in text.split(',') { items.push(try parse_date_item(item)) }
+    Dates { items }
+  }
+}
+
+pub fn Dates.has(self, night: time.Date) -> Bool { @items.any(item => item.matches(night)) }
