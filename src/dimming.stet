@@ -1,5 +1,6 @@
 // Dimming periods, and the power that they allow at each reading of the local clock.
 import ./local_time { Reading, TimeOfDay, format_time, minutes_per_day, parse_time }
+import ./nights { Dates, night_of }
 
 // A percentage of full power. At 0 the lamps are off.
 pub type Power = Int where 0 <= it <= 100
@@ -49,17 +50,25 @@ pub fn Period.covers(self, reading: Reading) -> Bool {
   is_covered
 }
 
-// All that the engineer has asked for in the way of dimming.
-pub data Plan { periods: List<Period> = [] }
+// All that the engineer has asked for in the way of dimming. No period is in force during a night
+// that any of the `undimmed` lists has.
+pub data Plan { periods: List<Period> = [], undimmed: List<Dates> = [] }
+
+fn Plan.is_undimmed(self, reading: Reading) -> Bool {
+  @undimmed.any(dates => dates.has(night_of(reading)))
+}
 
 // Where periods overlap, the lowest power wins, so their order doesn't matter.
 pub fn allowed_power(plan: Plan, reading: Reading) -> Power {
+  claim if plan.is_undimmed(reading) { result == 100 }
   claim every period in plan.periods {
-    if period.covers(reading) { result <= period.power }
+    if period.covers(reading) and not plan.is_undimmed(reading) { result <= period.power }
   }
 
   claim result == 100
     or any period in plan.periods { period.covers(reading) and result == period.power }
+
+  if plan.is_undimmed(reading) { return full_power }
 
   var lowest: Power = full_power
   for period in plan.periods {

@@ -5,6 +5,7 @@ import ./calendar { Year }
 import ./daylight_saving { DaylightSaving, Rule }
 import ./dimming { Period, Plan }
 import ./local_time { LocalClock, Offset, OffsetMinutes, minutes_per_day }
+import ./nights { Dates }
 import ./photocell { Thresholds }
 import ./report
 import ./sun { Elevation, Latitude, Longitude, Place }
@@ -14,16 +15,17 @@ type Shift = Int where 0 < it < minutes_per_day, "has to be from 1 to 1439"
 
 // Prints a year of switching and dimming times for streetlights.
 data Options {
-  year: Year,            // from 1800 to 2200
-  latitude: Latitude,    // negative for south
-  longitude: Longitude,  // negative for west
-  on: Elevation,         // lamps go on as the sun sinks below this; -0.833 is sunset
-  off: Elevation?,       // lamps go off as the sun rises to this (default: the same as --on)
-  utc_offset: Offset,    // of standard time, such as +01:00 or -05:00
-  dst_start: Rule?,      // when clocks go forward, such as 'last Sun Mar 02:00' or '21 Mar 24:00'
-  dst_end: Rule?,        // when they go back; both times are what clocks show before the change
-  dst_shift: Shift?,     // how far they move (default: 60)
-  dim: List<Period>,     // such as 23:00-05:00=50; where periods overlap, the lowest power wins
+  year: Year,             // from 1800 to 2200
+  latitude: Latitude,     // negative for south
+  longitude: Longitude,   // negative for west
+  on: Elevation,          // lamps go on as the sun sinks below this; -0.833 is sunset
+  off: Elevation?,        // lamps go off as the sun rises to this (default: the same as --on)
+  utc_offset: Offset,     // of standard time, such as +01:00 or -05:00
+  dst_start: Rule?,       // when clocks go forward, such as 'last Sun Mar 02:00' or '21 Mar 24:00'
+  dst_end: Rule?,         // when they go back; both times are what clocks show before the change
+  dst_shift: Shift?,      // how far they move (default: 60)
+  dim: List<Period>,      // such as 23:00-05:00=50; where periods overlap, the lowest power wins
+  undimmed: List<Dates>,  // nights on which no period is in force, such as '24 Dec,31 Dec'
 }
 
 Options is cli.Cli {
@@ -37,6 +39,7 @@ Options is cli.Cli {
   dst_end as "--dst-end RULE"
   dst_shift as "--dst-shift MINUTES"
   dim as "--dim START-END=PERCENT"
+  undimmed as "--undimmed DATES"
 }
 
 fn Options.clock(self) -> LocalClock {
@@ -89,7 +92,7 @@ fn Options.site(self) -> Site {
 fn main() -> u8 {
   options = cli.read<Options>("lamps", reject_repeats: true) catch e { return cli.report(e) }
   site = options.site() catch e { return cli.report(e) }
-  plan = Plan { periods: options.dim }
+  plan = Plan { periods: options.dim, undimmed: options.undimmed }
   io.write_stdout(report.text(site, plan, options.year)) catch e {
     return io.report(3, "lamps: the calendar is incomplete: {e}")
   }

@@ -117,3 +117,17 @@ test "a daylight saving rule is accepted, or refused with the limits that it bre
     ("in full or in three letters", day != "last Thurs" and month != "Sept"),
   ])
 }
+
+test "undimmed dates are refused with the limit that they break" {
+  (dates, words) = each(
+    ("31 Apr", "real dates"),
+    ("", "no empty item"),
+    ("24 Dec,", "no empty item"),
+    ("24 Dec 31 Dec", "separated by commas"),
+    ("1 Sept", "in full or in three letters"),
+    ("fifth Sat Aug", "first to fourth or last"),
+    ("1 Oct-last Sun Mar", "not in a range"),
+  )
+
+  expect_limits("--undimmed", dates, [(words, false)])
+}

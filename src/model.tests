@@ -19,6 +19,7 @@ data Town {
   clock: Text,
   // Each has a start, an end and a power.
   periods: List<(Text, Text, Int)>,
+  undimmed: List<Text> = [],
 }
 
 fn minute_of(moment: Moment) -> Int { moment.seconds().floor_div(60) }
@@ -31,6 +32,43 @@ fn first_reached(clocks: Zone, date: time.Date, clock_time: Str) -> Int {
     :unique(moment) | :ambiguous(moment, _) => moment
     :skipped(earlier, _) => clocks.next_change(earlier) else panic("the clocks jump")
   })
+}
+
+fn label(pattern: Str, date: time.Date) -> Text { zone.format(pattern, date.start_of_day()) }
+
+// Walks from `first` to `last`, round a leap year and into it again if need be.
+fn labels_between(first: Str, last: Str) -> List<Text> {
+  leap_year =
+    time.Date { year: 2024, month: 1, day: 1 }.through(time.Date { year: 2024, month: 12, day: 31 })
+  cycle = leap_year.map(date => label("%-d %b", date))
+  start = cycle.find(first) else panic("that's in the cycle")
+  var labels = List<Text>()
+  while not labels.has(last) { labels.push(cycle[(start + labels.size) % cycle.size]) }
+  labels
+}
+
+// Writes out the ranges of a list that's spelled as in the heading.
+fn written_out(list: Str) -> Set<Text> {
+  var labels = Set<Text>()
+  for item in list.split(',') {
+    if item.cut('-') is (first, some(last)) {
+      labels.extend(labels_between(first, last))
+    } else {
+      labels.add(item)
+    }
+  }
+
+  labels
+}
+
+fn is_named(night: time.Date, labels: Set<Text>) -> Bool {
+  alike =
+    night.with_day(1).through(night.with_day(31)).filter(date => date.weekday() == night.weekday())
+  weeks = [("first", 0), ("second", 1), ("third", 2), ("fourth", 3), ("last", alike.size - 1)]
+  labels.has(label("%-d %b", night))
+    or weeks.any(
+      ((week, index)) => alike[index] == night and labels.has("{week} {label("%a %b", night)}")
+    )
 }
 
 // Returns the power for each minute from `start` until `end`.
@@ -51,12 +89,20 @@ fn expected_powers(town: Town, clocks: Zone, start: Int, end: Int) -> List<Int> 
   }
 
   eve = time.Date { year: town.year - 1, month: 12, day: 31 }
-  for date in eve.through(time.Date { ..eve, year: town.year }) {
-    for (first, last, power) in town.periods {
-      begins = first_reached(clocks, date, first)
-      ends = first_reached(clocks, if last < first { next_day(date) } else { date }, last)
-      for at in max(begins, start)..min(ends, end) {
-        powers[at - start] = min(powers[at - start], power)
+  undimmed = town.undimmed.map(list => written_out(list))
+  nights = eve.through(time.Date { ..eve, year: town.year })
+    .filter(night => not undimmed.any(labels => is_named(night, labels)))
+  for (first, last, power) in town.periods {
+    for night in nights {
+      from = max(first_reached(clocks, night, "12:00"), start)
+      to = min(first_reached(clocks, next_day(night), "12:00"), end)
+      day_before = night.plus_days(-1) else panic("that's a date")
+      for date in day_before.through(next_day(night)) {
+        begins = first_reached(clocks, date, first)
+        ends = first_reached(clocks, if last < first { next_day(date) } else { date }, last)
+        for at in max(begins, from)..min(ends, to) {
+          powers[at - start] = min(powers[at - start], power)
+        }
       }
     }
   }
@@ -182,6 +228,7 @@ fn check(town: Town) {
   arguments = "--year {town.year} --latitude {town.latitude} --longitude {town.longitude}"
     + " --on {town.on} --off {town.off} {town.clock}"
     + town.periods.map(((first, last, power)) => " --dim {first}-{last}={power}").join("")
+    + town.undimmed.map(list => " --undimmed '{list}'").join("")
   scenarios.run(main.main, autostart: false, () => {
     ran = run_command(arguments)
     expect ran.exit_code == 0 and ran.stderr == ""
@@ -260,5 +307,20 @@ test "from pole to pole, with a clock that's far from the sun's time" with scena
     off,
     clock: "--utc-offset +05:45",
     periods: [("23:00", "05:00", 50)],
+  })
+}
+
+test "undimmed polar nights, at New Year and when the clocks change" with scenarios {
+  set_time_limit(120s)
+  check(Town {
+    zone: "Arctic/Longyearbyen",
+    year: 2025,
+    latitude: 78.22,
+    longitude: 15.63,
+    on: -4.0,
+    off: -4.0,
+    clock: "--utc-offset +01:00 --dst-start 'last Sun Mar 02:00' --dst-end 'last Sun Oct 03:00'",
+    periods: [("23:00", "05:00", 50), ("02:15", "02:45", 0), ("11:00", "13:00", 80)],
+    undimmed: ["31 Dec-1 Jan,24 Dec", "last Sat Mar,last Sat Oct", "29 Feb"],
   })
 }

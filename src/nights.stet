@@ -1,6 +1,12 @@
 // Nights, and the lists that choose among them. A night is known by the date on which it begins.
 import time
 import ./date_names { Week, Weekday, parse_month, parse_weekday, short_month, short_weekday }
+import ./local_time { Reading, date_of }
+
+const noon = 12 * 60
+
+// A night runs from 12:00 on its date until 12:00 the next day.
+pub fn night_of(reading: Reading) -> time.Date { date_of(reading - noon) }
 
 // A date in any year. Unlike in a daylight saving rule, it may be 29 February.
 pub data MonthDay { month: time.Month, day: time.Day } where day <= longest_month(month)

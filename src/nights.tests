@@ -13,6 +13,14 @@ fn matching(text: Str, year: time.Year) -> Text {
     .join(" ")
 }
 
+test "a night runs from noon until noon, even across New Year and before 1970" {
+  year: time.Year = each(1800, 1970, 2027)
+  new_year = local_time.midnight(time.Date { year, month: 1, day: 1 })
+  expect "{night_of(new_year - 721)}" == "{year - 1}-12-30"
+  expect "{night_of(new_year + each(-720, -1, 0, 719))}" == "{year - 1}-12-31"
+  expect "{night_of(new_year + 720)}" == "{year}-01-01"
+}
+
 test "a range of dates includes both ends, and wraps round the year" {
   expect matching("30 Mar-2 Apr", 2027) == "3/30 3/31 4/1 4/2"
   expect matching("30 Dec-2 Jan", 2027) == "1/1 1/2 12/30 12/31"

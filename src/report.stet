@@ -26,25 +26,26 @@ pub fn text(site: Site, plan: Plan, year: Year) -> Text {
 // Repeats the settings, so that a printed calendar can be checked and a wrong sign stands out.
 fn heading(site: Site, plan: Plan, year: Year) -> Text {
   (latitude, longitude) = (site.place.latitude, site.place.longitude)
-  dimming = if plan.periods.is_empty() {
-    "none"
-  } else {
-    plan.periods.map(period => "{period}").join(", ")
-  }
-
   """
     Streetlight calendar for {year}
 
     Place    {angle(latitude, "north", "south")}, {angle(longitude, "east", "west")}
     On       as the sun's center sinks below {site.thresholds.on} degrees
     Off      as it rises to {site.thresholds.off} degrees
-    Dimming  {dimming}
+    {dimming_lines(plan)}
     Clocks   {clock_changes(site.clock, year).join("\n         ")}
 
     Times are local, to the nearest minute. The sun's elevation leaves out refraction and is good to
     about 0.01 degrees: seconds in most places, but many minutes where it grazes a threshold.
 
     """
+}
+
+fn dimming_lines(plan: Plan) -> Text {
+  periods = plan.periods.map(period => "{period}").join(", ")
+  dimming = "Dimming  {if periods.is_empty() { "none" } else { periods }}"
+  if plan.undimmed.is_empty() { return dimming }
+  "{dimming}\nUndimmed {plan.undimmed.map(dates => "{dates}").join(",")}"
 }
 
 fn angle(degrees: F64, positive: Str, negative: Str) -> Text {

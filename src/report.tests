@@ -1,6 +1,7 @@
 import ./daylight_saving { DaylightSaving, Rule }
 import ./dimming { Period }
 import ./lamps { Schedule }
+import ./nights { Dates }
 import ./photocell { Thresholds }
 import ./sun { Place }
 
@@ -105,6 +106,12 @@ test "the heading repeats the settings" {
     """
   expect heading(site, Plan {}, 2027).lines()[5] == "Dimming  none"
   expect angle(0.0, "east", "west") == "0 degrees east"
+}
+
+test "the heading has all the undimmed dates as one list, even with no dimming" {
+  undimmed =
+    ["31 Dec, 24 Dec", "31 Dec"].map(text => Dates.read(text) else panic("those are dates"))
+  expect dimming_lines(Plan { undimmed }) == "Dimming  none\nUndimmed 31 Dec,24 Dec,31 Dec"
 }
 
 test "a change of clocks across New Year is in the heading of both years" {
