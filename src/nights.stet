@@ -97,3 +97,84 @@ pub Dates is FromText {
 }
 
 pub fn Dates.has(self, night: time.Date) -> Bool { @items.any(item => item.matches(night)) }
+
+pub type WeekdayItem = one(Weekday) | range(Weekday, Weekday)
+
+pub WeekdayItem is Shown {
+  fn text(self) -> Text {
+    match self {
+      :one(only) => short_weekday(only)
+      :range(first, last) => "{short_weekday(first)}-{short_weekday(last)}"
+    }
+  }
+}
+
+fn parse_weekday_item(text: Str) -> WeekdayItem? {
+  if text.cut('-') is (first, some(last)) {
+    :range(try parse_weekday(first.trim()), try parse_weekday(last.trim()))
+  } else {
+    :one(try parse_weekday(text.trim()))
+  }
+}
+
+fn WeekdayItem.matches(self, night: time.Date) -> Bool {
+  day = night.weekday()
+  match self {
+    :one(only) => day == only
+    :range(first, last) => if first <= last {
+      first <= day <= last
+    } else {
+      first <= day or day <= last
+    }
+  }
+}
+
+pub data Weekdays { items: List<WeekdayItem> } where items.size > 0
+
+pub Weekdays is Shown {
+  fn text(self) -> Text { @items.map(item => "{item}").join(",") }
+}
+
+fn parse_weekdays(text: Str) -> Weekdays? {
+  var items = List<WeekdayItem>()
+  for item in text.split(',') { items.push(try parse_weekday_item(item)) }
+  Weekdays { items }
+}
+
+fn Weekdays.has(self, night: time.Date) -> Bool { @items.any(item => item.matches(night)) }
+
+// A period's `on`, `in` and `except`. With none of them, it's for every night.
+pub data Clauses { on: Weekdays? = none, during: Dates? = none, except: Dates? = none }
+
+// Each clause has a space before it, to follow a period.
+pub Clauses is Shown {
+  fn text(self) -> Text {
+    var text = ""
+    if @on is some(weekdays) { text.add(" on {weekdays}") }
+    if @during is some(dates) { text.add(" in {dates}") }
+    if @except is some(dates) { text.add(" except {dates}") }
+    text
+  }
+}
+
+// Reads one clause or more. One that's repeated or out of order ends up in another's list, which is
+// then refused.
+pub fn parse_clauses(text: Str) -> Clauses? {
+  spaced = " {text.lower_ascii().words().list().join(" ")}"
+  (before_except, except) = spaced.cut_text(" except ")
+  (before_in, during) = before_except.cut_text(" in ")
+  (before_on, on) = before_in.cut_text(" on ")
+  if not before_on.is_empty() { return none }
+
+  var clauses = Clauses {}
+  if on is some(list) { clauses.on = try parse_weekdays(list) }
+  if during is some(list) { clauses.during = try Dates.read(list) }
+  if except is some(list) { clauses.except = try Dates.read(list) }
+  clauses
+}
+
+pub fn Clauses.choose(self, night: time.Date) -> Bool {
+  if @on is some(weekdays) and not weekdays.has(night) { return false }
+  if @during is some(dates) and not dates.has(night) { return false }
+  not (@except is some(excepted) and excepted.has(night))
+}
