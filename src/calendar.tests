@@ -58,6 +58,29 @@ test "an event that's skipped at New Year is in just one of the years" {
   expect beginning.schedule.events.map(event => Int(event.after)) == [50, 100, 50]
 }
 
+// Lists the clock's time and the new power at each event, from Friday 12 to Sunday 14 March 2027.
+fn weekend_events(site: Site, period: Str) -> List<Text> {
+  plan = Plan { periods: [Period.read(period) else panic("that's a period")] }
+  days(site, plan, date("2027-03-12"), date("2027-03-14")).flat_map(day => {
+    day.schedule.events.map(event => {
+      shown = local_time.format_time(local_time.time_of(event.at + event.offset.minutes))
+      "{day.date.day} {shown} {event.after}"
+    })
+  })
+}
+
+test "when clocks skip noon, an event goes by the night in which it was due" {
+  site = cave("13 Mar 11:30", "1 Oct 02:00", 2027)
+  expect weekend_events(site, "11:40-11:50=50 on Fri") == ["13 12:30 50", "13 12:30 100"]
+  expect weekend_events(site, "11:40-11:50=50 on Sat") == ["14 11:40 50", "14 11:50 100"]
+  expect weekend_events(site, "00:00-24:00=70 on Fri") == ["12 12:00 70", "13 12:30 100"]
+}
+
+test "when clocks go back across noon, the night that has ended doesn't return" {
+  site = cave("1 Oct 02:00", "13 Mar 12:30", 2027)
+  expect weekend_events(site, "00:00-24:00=70 on Fri") == ["12 12:00 70", "13 12:00 100"]
+}
+
 test "the farthest offsets still give a whole day" {
   clock = LocalClock { first: Offset { minutes: each(-1439, 1439) } }
   leap_day = date("2028-02-29")

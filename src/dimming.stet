@@ -1,32 +1,41 @@
 // Dimming periods, and the power that they allow at each reading of the local clock.
 import ./local_time { Reading, TimeOfDay, format_time, minutes_per_day, parse_time }
-import ./nights { Dates, night_of }
+import ./nights { Clauses, Dates, allowed_dates, night_of, parse_clauses }
 
 // A percentage of full power. At 0 the lamps are off.
 pub type Power = Int where 0 <= it <= 100
 pub const full_power = 100
 
-// Every day from `start` until just before `end`, which is on the next day if it's the earlier
-// time. Equal times are ruled out because they could mean either all day or never.
-pub data Period { start: TimeOfDay, end: TimeOfDay, power: Power }
+// From `start` until just before `end`, which is on the next day if it's the earlier time, during
+// the nights that `clauses` choose. Equal times are ruled out because they could mean either all
+// day or never.
+pub data Period { start: TimeOfDay, end: TimeOfDay, power: Power, clauses: Clauses = Clauses {} }
   where start != end and start < minutes_per_day
 
 pub Period is Shown {
-  fn text(self) -> Text { "{format_time(@start)}-{format_time(@end)}={@power}%" }
+  fn text(self) -> Text {
+    "{format_time(@start)}-{format_time(@end)}={@power}%{@clauses}"
+  }
 }
 
 pub Period is FromText {
   misfit = "has to be a start before 24:00, a different end up to 24:00 and a whole percentage"
-    + " from 0 to 100, such as 23:00-05:00=50"
+    + " from 0 to 100, such as 23:00-05:00=50. It may be followed by 'on WEEKDAYS', 'in DATES'"
+    + " and 'except DATES', each at most once and in that order. WEEKDAYS are days and ranges such"
+    + " as Fri or Sun-Thu, and DATES are "
+    + allowed_dates
 
   fn read(text: Str) -> Period? {
-    (times, some(percent)) = text.cut('=') else return none
+    daily = try text.words().first()
+    rest = try text.strip_prefix(daily)
+    (times, some(percent)) = daily.cut('=') else return none
     (first, some(second)) = times.cut('-') else return none
     start = try parse_time(first)
     end = try parse_time(second)
     power = try Power.of(try percent.trim_suffix("%").parse_digits(10))
     if start == end or start == minutes_per_day { return none }
-    Period { start, end, power }
+    clauses = if rest.is_empty() { Clauses {} } else { try parse_clauses(rest) }
+    Period { start, end, power, clauses }
   }
 }
 
@@ -50,6 +59,10 @@ pub fn Period.covers(self, reading: Reading) -> Bool {
   is_covered
 }
 
+fn Period.is_chosen(self, reading: Reading) -> Bool {
+  @clauses.is_empty() or @clauses.choose(night_of(reading))
+}
+
 // All that the engineer has asked for in the way of dimming. No period is in force during a night
 // that any of the `undimmed` lists has.
 pub data Plan { periods: List<Period> = [], undimmed: List<Dates> = [] }
@@ -62,17 +75,20 @@ fn Plan.is_undimmed(self, reading: Reading) -> Bool {
 pub fn allowed_power(plan: Plan, reading: Reading) -> Power {
   claim if plan.is_undimmed(reading) { result == 100 }
   claim every period in plan.periods {
-    if period.covers(reading) and not plan.is_undimmed(reading) { result <= period.power }
+    if period.covers(reading) and period.is_chosen(reading) and not plan.is_undimmed(reading) {
+      result <= period.power
+    }
   }
 
-  claim result == 100
-    or any period in plan.periods { period.covers(reading) and result == period.power }
+  claim result == 100 or any period in plan.periods {
+    period.covers(reading) and period.is_chosen(reading) and result == period.power
+  }
 
   if plan.is_undimmed(reading) { return full_power }
 
   var lowest: Power = full_power
   for period in plan.periods {
-    if period.covers(reading) { lowest = min(lowest, period.power) }
+    if period.covers(reading) and period.is_chosen(reading) { lowest = min(lowest, period.power) }
   }
 
   lowest

@@ -24,6 +24,37 @@ test "where periods overlap, the lowest power wins in either order" {
   expect powers(periods, ["21:00", "23:00", "01:00", "06:30", "07:00"]) == [100, 75, 40, 40, 100]
 }
 
+// The same for hours counted from the start of Friday 2 January 1970.
+fn powers_from_friday(periods: [Str], hours: [Int], undimmed: [Str] = []) -> List<Int> {
+  plan = Plan {
+    periods: periods.map(text => Period.read(text) else panic("that's a period")),
+    undimmed: undimmed.map(text => Dates.read(text) else panic("those are dates")),
+  }
+
+  hours.map(hour => Int(allowed_power(plan, minutes_per_day + hour * 60)))
+}
+
+test "the small hours belong to the night before" {
+  period = "00:30-05:00=0 {each("on Fri", "in 2 Jan", "except 1 Jan,3 Jan")}"
+  expect powers_from_friday([period], [1, 25, 49]) == [100, 0, 100]
+}
+
+test "a period that spans noon is in force only for the part in a chosen night" {
+  expect powers_from_friday(["00:00-24:00=70 on Fri"], [11, 12, 24, 35, 36])
+    == [100, 70, 70, 70, 100]
+  expect powers_from_friday(["11:00-13:00=70 on Fri"], [11, 12, 24, 35, 36])
+    == [100, 70, 100, 70, 100]
+}
+
+test "the lowest power wins only among periods in force" {
+  expect powers_from_friday(["22:00-06:00=50", "23:00-05:00=0 on Sat"], [23, 47]) == [50, 0]
+}
+
+test "an undimmed night outranks a period that chooses it" {
+  expect powers_from_friday(["00:00-24:00=0 in 1 Jan-3 Jan"], [11, 12, 35, 36], ["1 May", "2 Jan"])
+    == [0, 100, 100, 0]
+}
+
 test "a period reads back as it's printed" (period: Period) {
   expect Period.read("{period}") == period
 }
@@ -40,6 +71,12 @@ test "a malformed period is refused" {
     "23:00-23:00=50",
     "24:00-05:00=50",
     "23:00-25:00=50",
+    " 23:00-05:00=50",
+    "23:00-05:00=50 ",
+    "23:00-05:00=50on Fri",
+    "23:00-05:00=50 Fri",
+    "23:00 - 05:00=50 on Fri",
+    "on Fri",
   )
 
   expect Period.read(text) is none

@@ -118,7 +118,7 @@ test "a daylight saving rule is accepted, or refused with the limits that it bre
   ])
 }
 
-test "undimmed dates are refused with the limit that they break" {
+test "dates are refused with the limit that they break" {
   (dates, words) = each(
     ("31 Apr", "real dates"),
     ("", "no empty item"),
@@ -130,4 +130,17 @@ test "undimmed dates are refused with the limit that they break" {
   )
 
   expect_limits("--undimmed", dates, [(words, false)])
+  expect_limits("--dim", "23:00-05:00=50 {each("in", "except")} {dates}", [(words, false)])
+}
+
+test "clauses are refused with the limit that they break" {
+  (clauses, words) = each(
+    ("in 1 Oct-31 Mar on Fri", "in that order"),
+    ("on Fri on Sat", "at most once"),
+    ("on Fri,", "no empty item"),
+    ("on Thurs", "in full or in three letters"),
+    ("on weekends", "such as Fri or Sun-Thu"),
+  )
+
+  expect_limits("--dim", "23:00-05:00=50 {clauses}", [(words, false)])
 }

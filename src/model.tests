@@ -8,6 +8,17 @@ import server/scenarios { run_command }
 import ./main
 import ./sun
 
+// Each clause has its word and its list.
+data Dim { first: Text, last: Text, power: Int, clauses: List<(Text, Text)> }
+
+fn Dim.new(first: Str, last: Str, power: Int, clauses: List<(Text, Text)> = []) -> Dim {
+  Dim { first, last, power, clauses }
+}
+
+fn Dim.argument(self) -> Text {
+  " --dim '{@first}-{@last}={@power}{@clauses.map(((kind, list)) => " {kind} {list}").join("")}'"
+}
+
 data Town {
   zone: Text,
   year: time.Year,
@@ -17,8 +28,7 @@ data Town {
   off: F64,
   // The arguments that describe `zone`.
   clock: Text,
-  // Each has a start, an end and a power.
-  periods: List<(Text, Text, Int)>,
+  periods: List<Dim>,
   undimmed: List<Text> = [],
 }
 
@@ -36,11 +46,11 @@ fn first_reached(clocks: Zone, date: time.Date, clock_time: Str) -> Int {
 
 fn label(pattern: Str, date: time.Date) -> Text { zone.format(pattern, date.start_of_day()) }
 
-// Walks from `first` to `last`, round a leap year and into it again if need be.
+// Walks round a leap year from `first` to `last`, which are both weekdays or both dates.
 fn labels_between(first: Str, last: Str) -> List<Text> {
   leap_year =
     time.Date { year: 2024, month: 1, day: 1 }.through(time.Date { year: 2024, month: 12, day: 31 })
-  cycle = leap_year.map(date => label("%-d %b", date))
+  cycle = leap_year.map(date => label(if first.size == 3 { "%a" } else { "%-d %b" }, date))
   start = cycle.find(first) else panic("that's in the cycle")
   var labels = List<Text>()
   while not labels.has(last) { labels.push(cycle[(start + labels.size) % cycle.size]) }
@@ -65,7 +75,8 @@ fn is_named(night: time.Date, labels: Set<Text>) -> Bool {
   alike =
     night.with_day(1).through(night.with_day(31)).filter(date => date.weekday() == night.weekday())
   weeks = [("first", 0), ("second", 1), ("third", 2), ("fourth", 3), ("last", alike.size - 1)]
-  labels.has(label("%-d %b", night))
+  labels.has(label("%a", night))
+    or labels.has(label("%-d %b", night))
     or weeks.any(
       ((week, index)) => alike[index] == night and labels.has("{week} {label("%a %b", night)}")
     )
@@ -92,8 +103,10 @@ fn expected_powers(town: Town, clocks: Zone, start: Int, end: Int) -> List<Int> 
   undimmed = town.undimmed.map(list => written_out(list))
   nights = eve.through(time.Date { ..eve, year: town.year })
     .filter(night => not undimmed.any(labels => is_named(night, labels)))
-  for (first, last, power) in town.periods {
+  for Dim { first, last, power, clauses } in town.periods {
+    tests = clauses.map(((kind, list)) => (written_out(list), kind != "except"))
     for night in nights {
+      if tests.any(((labels, is_wanted)) => is_named(night, labels) != is_wanted) { continue }
       from = max(first_reached(clocks, night, "12:00"), start)
       to = min(first_reached(clocks, next_day(night), "12:00"), end)
       day_before = night.plus_days(-1) else panic("that's a date")
@@ -158,7 +171,7 @@ fn check_action(town: Town, clocks: Zone, event: Listed, before: Int) {
   expect words == expected_words(before, read_power(words))
 
   skipped = (note else return).trim_suffix(")")
-  expect town.periods.any(((first, last, _)) => first == skipped or last == skipped)
+  expect town.periods.any(period => period.first == skipped or period.last == skipped)
   expect clocks.format("%H:%M", moment_of(event.at)) != skipped
   date = clocks.to_local(moment_of(event.at)).date
   expect first_reached(clocks, date, skipped) == event.at
@@ -227,7 +240,7 @@ fn check_calendar(town: Town, calendar: Str) {
 fn check(town: Town) {
   arguments = "--year {town.year} --latitude {town.latitude} --longitude {town.longitude}"
     + " --on {town.on} --off {town.off} {town.clock}"
-    + town.periods.map(((first, last, power)) => " --dim {first}-{last}={power}").join("")
+    + town.periods.map(period => period.argument()).join("")
     + town.undimmed.map(list => " --undimmed '{list}'").join("")
   scenarios.run(main.main, autostart: false, () => {
     ran = run_command(arguments)
@@ -247,7 +260,7 @@ test "Longyearbyen, with polar days and nights, and dimming in the hour that cha
     on: -6.0,
     off: -2.0,
     clock: "--utc-offset +01:00 --dst-start 'last Sun Mar 02:00' --dst-end 'last Sun Oct 03:00'",
-    periods: [("23:00", "05:00", 50), ("02:15", "02:45", 30), ("11:00", "13:00", 80)],
+    periods: [Dim("23:00", "05:00", 50), Dim("02:15", "02:45", 30), Dim("11:00", "13:00", 80)],
   })
 }
 
@@ -262,7 +275,7 @@ test "Troll, where clocks move two hours and lamps go on at a higher sun than of
     off: -6.0,
     clock: "--utc-offset +00:00 --dst-start 'last Sun Mar 01:00' --dst-end 'last Sun Oct 03:00'"
       + " --dst-shift 120",
-    periods: [("22:00", "02:30", 60), ("01:30", "04:00", 0)],
+    periods: [Dim("22:00", "02:30", 60), Dim("01:30", "04:00", 0)],
   })
 }
 
@@ -276,7 +289,7 @@ test "Santiago, where clocks change at midnight and summer spans New Year" with 
     on: -0.833,
     off: -0.833,
     clock: "--utc-offset -04:00 --dst-start 'first Sat Sep 24:00' --dst-end 'first Sat Apr 24:00'",
-    periods: [("23:30", "00:30", 70), ("00:00", "07:00", 40)],
+    periods: [Dim("23:30", "00:30", 70), Dim("00:00", "07:00", 40)],
   })
 }
 
@@ -291,7 +304,7 @@ test "St John's in 2009, with lamps that go on after the clocks go back across m
     on: -56.0,
     off: -4.0,
     clock: "--utc-offset -03:30 --dst-start 'second Sun Mar 00:01' --dst-end 'first Sun Nov 00:01'",
-    periods: [("23:15", "00:30", 50)],
+    periods: [Dim("23:15", "00:30", 50)],
   })
 }
 
@@ -306,7 +319,7 @@ test "from pole to pole, with a clock that's far from the sun's time" with scena
     on,
     off,
     clock: "--utc-offset +05:45",
-    periods: [("23:00", "05:00", 50)],
+    periods: [Dim("23:00", "05:00", 50)],
   })
 }
 
@@ -320,7 +333,49 @@ test "undimmed polar nights, at New Year and when the clocks change" with scenar
     on: -4.0,
     off: -4.0,
     clock: "--utc-offset +01:00 --dst-start 'last Sun Mar 02:00' --dst-end 'last Sun Oct 03:00'",
-    periods: [("23:00", "05:00", 50), ("02:15", "02:45", 0), ("11:00", "13:00", 80)],
+    periods: [Dim("23:00", "05:00", 50), Dim("02:15", "02:45", 0), Dim("11:00", "13:00", 80)],
     undimmed: ["31 Dec-1 Jan,24 Dec", "last Sat Mar,last Sat Oct", "29 Feb"],
+  })
+}
+
+test "chosen polar nights, in a leap year and a common one" with scenarios {
+  set_time_limit(120s)
+  check(Town {
+    zone: "Arctic/Longyearbyen",
+    year: each(2024, 2025),
+    latitude: 78.22,
+    longitude: 15.63,
+    on: -4.0,
+    off: -4.0,
+    clock: "--utc-offset +01:00 --dst-start 'last Sun Mar 02:00' --dst-end 'last Sun Oct 03:00'",
+    periods: [
+      Dim("11:00", "13:00", 80, [("on", "Fri-Mon")]),
+      Dim("23:00", "05:00", 50, [
+        ("on", "Sun-Thu"),
+        ("in", "1 Oct-29 Feb"),
+        ("except", "26 Dec,second Tue Jan"),
+      ]),
+      Dim("02:15", "02:45", 30, [("on", "Sat")]),
+      Dim("00:00", "03:00", 0, [("in", "29 Feb-5 Mar,31 Dec")]),
+    ],
+    undimmed: ["24 Dec,fourth Thu Nov"],
+  })
+}
+
+test "chosen nights in Santiago, where Saturday's has a change of clocks at midnight"
+    with scenarios {
+  set_time_limit(120s)
+  check(Town {
+    zone: "America/Santiago",
+    year: 2025,
+    latitude: -33.45,
+    longitude: -70.67,
+    on: -0.833,
+    off: -0.833,
+    clock: "--utc-offset -04:00 --dst-start 'first Sat Sep 24:00' --dst-end 'first Sat Apr 24:00'",
+    periods: [
+      Dim("23:30", "00:30", 70, [("on", "Sat")]),
+      Dim("00:15", "04:00", 40, [("on", "Sun-Fri")]),
+    ],
   })
 }

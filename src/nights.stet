@@ -83,8 +83,8 @@ pub Dates is Shown {
 
 // For the message of any option that takes dates.
 pub const allowed_dates = "real dates such as '24 Dec' or '29 Feb', ranges of those such as"
-  + " '1 Oct-31 Mar', or days such as 'last Sat Aug' (first to fourth or last, and not in a range),"
-  + " separated by commas, with no empty item and with names in full or in three letters"
+  + " '1 Oct-31 Mar', or days such as 'last Sat Aug' (first to fourth or last, and not in a range)."
+  + " Lists are separated by commas, with no empty item, and names are in full or in three letters"
 
 pub Dates is FromText {
   misfit = "has to be " + allowed_dates
@@ -172,6 +172,8 @@ pub fn parse_clauses(text: Str) -> Clauses? {
   if except is some(list) { clauses.except = try Dates.read(list) }
   clauses
 }
+
+pub fn Clauses.is_empty(self) -> Bool { @on is none and @during is none and @except is none }
 
 pub fn Clauses.choose(self, night: time.Date) -> Bool {
   if @on is some(weekdays) and not weekdays.has(night) { return false }

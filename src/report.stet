@@ -42,7 +42,9 @@ fn heading(site: Site, plan: Plan, year: Year) -> Text {
 }
 
 fn dimming_lines(plan: Plan) -> Text {
-  periods = plan.periods.map(period => "{period}").join(", ")
+  has_clauses = plan.periods.any(period => not period.clauses.is_empty())
+  periods =
+    plan.periods.map(period => "{period}").join(if has_clauses { "\n         " } else { ", " })
   dimming = "Dimming  {if periods.is_empty() { "none" } else { periods }}"
   if plan.undimmed.is_empty() { return dimming }
   "{dimming}\nUndimmed {plan.undimmed.map(dates => "{dates}").join(",")}"

@@ -108,6 +108,14 @@ test "the heading repeats the settings" {
   expect angle(0.0, "east", "west") == "0 degrees east"
 }
 
+test "if any period has a clause, each has its own line in the heading" {
+  clause = each("on Fri", "in 1 May", "except 1 May")
+  texts: List<Text> = ["23:00-05:00=50", "1:00-2:00=0 {clause}"]
+  periods = texts.map(text => Period.read(text) else panic("that's a period"))
+  expect dimming_lines(Plan { periods })
+    == "Dimming  23:00-05:00=50%\n         01:00-02:00=0% {clause}"
+}
+
 test "the heading has all the undimmed dates as one list, even with no dimming" {
   undimmed =
     ["31 Dec, 24 Dec", "31 Dec"].map(text => Dates.read(text) else panic("those are dates"))
