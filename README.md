@@ -30,12 +30,42 @@ It has a table for each month, and the hours lit for each day, month and year. S
 | `--utc-offset` | The offset of standard time, such as `+05:30` or `-03:00`. |
 | `--dst-start`, `--dst-end` | When clocks go forward and back, if they do: `first`, `second`, `third`, `fourth` or `last` with a weekday, as in `'last Sun Mar 02:00'`, or a date, as in `'21 Mar 24:00'`. Names are in full or in three letters. The time is what clocks show just before the change. |
 | `--dst-shift` | How many minutes they move. The default is 60. |
-| `--dim` | A daily period in clock time, and its whole percentage of full power. Midnight is 00:00 as a start, and 00:00 or 24:00 as an end. It may be repeated, and **where periods overlap, the lowest power wins.** At 0 the lamps are off. |
+| `--dim` | A daily period in clock time, and its whole percentage of full power. Midnight is 00:00 as a start, and 00:00 or 24:00 as an end. It may be repeated, and **where periods overlap, the lowest power wins.** At 0 the lamps are off. It may be followed by `on`, `in` and `except`, as below. |
+| `--undimmed` | The dates of nights during which no period is in force, such as `'24 Dec,31 Dec'`. It may be repeated. |
 
 When clocks change, a dimming event happens as soon as the clock has reached or passed its time: on
 the first pass through a repeated hour, or at the jump over a skipped one.
 
 The exit code is 2 for a mistake in the options, and 3 if the calendar couldn't be written.
+
+## Dimming on chosen nights
+
+A night runs by the clock from 12:00 on its date until 12:00 the next day, so **the small hours
+belong to the night before.** Saturday's 01:00 is in Friday's night, and 1 January begins in the
+night of 31 December.
+
+A period may be followed by `on WEEKDAYS`, `in DATES` and `except DATES`, each at most once and in
+that order. It's in force only during nights that match its `on` and its `in`, where given, and
+don't match its `except`. This town switches off in winter, later at weekends, and stays bright on
+three holidays:
+
+    --dim '00:30-05:00=0 on Sun-Thu in 1 Oct-31 Mar except 26 Dec' \
+    --dim '01:30-05:00=0 on Fri,Sat in 1 Oct-31 Mar' \
+    --undimmed '24 Dec,31 Dec,last Sat Aug'
+
+- WEEKDAYS has items such as `Fri` and `Sun-Thu`.
+- DATES has items such as `24 Dec`, `1 Oct-31 Mar` and `last Sat Aug` (`first` to `fourth`, or
+  `last`). That last form can't be an end of a range. Dates hold in every year.
+- Items are separated by commas, and may overlap or repeat. Spaces may surround commas and hyphens.
+  Words may be in any case, and names in full or in three letters.
+- A range includes both ends, and wraps round the week or year if its end comes first. With equal
+  ends it's one night.
+- `29 Feb` matches nothing in a common year, so then `1 Dec-29 Feb` ends with 28 February, and
+  `29 Feb-5 Mar` begins with 1 March.
+
+A period that spans noon is in force only for the part that's in a chosen night, so
+`00:00-24:00=70 on Fri` lasts from Friday noon until Saturday noon. When clocks change, an event
+goes by the night of the time that it was due.
 
 ## Limits of the sun's position
 

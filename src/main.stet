@@ -14,6 +14,18 @@ import ./timeline { Site }
 type Shift = Int where 0 < it < minutes_per_day, "has to be from 1 to 1439"
 
 // Prints a year of switching and dimming times for streetlights.
+//
+// A night runs from 12:00 on its date until 12:00 the next day, so the small hours belong to the
+// night before: Saturday's 01:00 is in Friday's night.
+//
+// A --dim period may be followed by 'on WEEKDAYS', 'in DATES' and 'except DATES', each at most once
+// and in that order. It's then in force only during nights that match on and in, and not except:
+//
+//     --dim '00:30-05:00=0 on Sun-Thu in 1 Oct-31 Mar except 26 Dec'
+//
+// WEEKDAYS has items such as Fri and Sun-Thu. DATES has items such as 24 Dec, 1 Oct-31 Mar and
+// last Sat Aug (first to fourth or last, and not in a range). Items are separated by commas. A
+// range includes both ends, and may wrap round the week or year.
 data Options {
   year: Year,             // from 1800 to 2200
   latitude: Latitude,     // negative for south

@@ -144,3 +144,12 @@ test "clauses are refused with the limit that they break" {
 
   expect_limits("--dim", "23:00-05:00=50 {clauses}", [(words, false)])
 }
+
+test "the help explains the clauses, and whose the small hours are" with scenarios {
+  scenarios.run(main, autostart: false, () => {
+    help = run_command("--help").stdout
+    for words in ["on WEEKDAYS", "in DATES", "except DATES", "--undimmed DATES", "Friday's night"] {
+      expect help.contains(words)
+    }
+  })
+}
