@@ -41,6 +41,19 @@ periods=$(awk 'BEGIN {
 expect_days 365 'on all day, 00:00 down to 1%, 00:01 up to 2%, .*, 23:59 up to 40%$'
 expect_line 'Lit in 2200: 8760h00m'
 
+# A period of its own for every night, which switches off for two hours across midnight.
+set --
+for month in Jan:31 Feb:29 Mar:31 Apr:30 May:31 Jun:30 Jul:31 Aug:31 Sep:30 Oct:31 Nov:30 Dec:31; do
+  for day in $(seq "${month#*:}"); do
+    set -- "$@" --dim "23:00-01:00=0 in $day ${month%:*}"
+  done
+done
+"$PROGRAM" --year 1800 --latitude 90 --longitude 180 --on 90 --off -90 --utc-offset +23:59 \
+  "$@" --undimmed '31 Dec' > out
+expect_days 364 '23:00 off'
+expect_days 364 '01:00 on at 100%'
+expect_line 'Lit in 1800: 8032h00m'
+
 # Lost output is reported.
 if [ -w /dev/full ]; then
   code=0

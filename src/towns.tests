@@ -1,0 +1,121 @@
+// The owner's examples of dimming on chosen nights, each with the lines that tell the most.
+import server/scenarios { run_command }
+import ./main
+
+// The calendar has these lines, in this order.
+fn expect_lines(arguments: Str, excerpt: Str) {
+  wanted = excerpt.lines()
+  scenarios.run(main.main, autostart: false, () => {
+    ran = run_command(arguments)
+    expect ran.exit_code == 0 and ran.stderr == ""
+    expect ran.stdout.lines().filter(line => wanted.has(line)) == wanted
+  })
+}
+
+test "London switches off later at weekends, and stays bright on holidays" with scenarios {
+  set_time_limit(120s)
+  arguments = "--year 2027 --latitude 51.5 --longitude -0.13 --on -4 --off -3 --utc-offset +00:00"
+    + " --dst-start 'last Sun Mar 01:00' --dst-end 'last Sun Oct 02:00' --dst-shift 60"
+    + " --dim 22:00-06:00=50 --dim '00:30-05:00=0 on Sun-Thu except 2 May'"
+    + " --dim '01:30-05:00=0 on Fri,Sat' --undimmed '24 Dec,31 Dec'"
+    + " --undimmed 'last Sat Aug'"
+  expect_lines(arguments, """
+    Dimming  22:00-06:00=50%
+             00:30-05:00=0% on Sun-Thu except 2 May
+             01:30-05:00=0% on Fri,Sat
+    Undimmed 24 Dec,31 Dec,last Sat Aug
+    2027-01-01 Fri  +00:00   15h22m    100%  07:49 off, 16:27 on at 100%, 22:00 down to 50%
+    2027-01-02 Sat  +00:00   11h51m     50%  01:30 off, 05:00 on at 50%, 06:00 up to 100%, 07:49 off, 16:28 on at 100%, 22:00 down to 50%
+    2027-01-04 Mon  +00:00   10h49m     50%  00:30 off, 05:00 on at 50%, 06:00 up to 100%, 07:49 off, 16:30 on at 100%, 22:00 down to 50%
+    2027-03-28 Sun  changes   6h45m     50%  02:00+01:00 off (for the skipped 01:30), 05:00+01:00 on at 50%, 06:00+01:00 up to 100%, 06:32+01:00 off, 19:47+01:00 on at 100%, 22:00+01:00 down to 50%
+    2027-05-03 Mon  +01:00    8h24m     50%  05:14 off, 20:50 on at 100%, 22:00 down to 50%
+    2027-08-28 Sat  +01:00    6h04m     50%  01:30 off, 05:00 on at 50%, 05:52 off, 20:18 on at 100%
+    2027-08-29 Sun  +01:00    9h37m    100%  05:53 off, 20:16 on at 100%, 22:00 down to 50%
+    2027-10-31 Sun  changes  10h10m     50%  01:30+01:00 off, 05:00+00:00 on at 50%, 06:00+00:00 up to 100%, 06:37+00:00 off, 16:57+00:00 on at 100%, 22:00+00:00 down to 50%
+    2027-12-25 Sat  +00:00   15h27m    100%  07:48 off, 16:21 on at 100%, 22:00 down to 50%
+    Lit in 2027: 2549h41m
+    """)
+}
+
+test "Longyearbyen changes power at noon, and has no 29 February" with scenarios {
+  set_time_limit(120s)
+  arguments = "--year 2027 --latitude 78.22 --longitude 15.65 --on -4 --off -4 --utc-offset +01:00"
+    + " --dim '00:00-24:00=70 on Fri' --dim '23:00-05:00=40 in 1 Dec-29 Feb'"
+    + " --dim '01:00-03:00=0 in 29 Feb-5 Mar' --undimmed '24 Dec'"
+  expect_lines(arguments, """
+    Dimming  00:00-24:00=70% on Fri
+             23:00-05:00=40% in 1 Dec-29 Feb
+             01:00-03:00=0% in 29 Feb-5 Mar
+    Undimmed 24 Dec
+    2027-01-01 Fri  +01:00   24h00m     40%  on all day, 05:00 up to 100%, 12:00 down to 70%, 23:00 down to 40%
+    2027-01-02 Sat  +01:00   24h00m     40%  on all day, 05:00 up to 70%, 12:00 up to 100%, 23:00 down to 40%
+    2027-03-01 Mon  +01:00   14h17m     40%  05:00 up to 100%, 07:20 off, 17:03 on at 100%
+    2027-03-02 Tue  +01:00   12h01m    100%  01:00 off, 03:00 on at 100%, 07:12 off, 17:11 on at 100%
+    2027-12-24 Fri  +01:00   24h00m     40%  on all day, 05:00 up to 100%
+    2027-12-25 Sat  +01:00   24h00m    100%  on all day, 23:00 down to 40%
+    Lit in 2027: 3752h12m
+    """)
+}
+
+test "Nuuk's Saturday night is dimmed though its start is skipped into Sunday" with scenarios {
+  set_time_limit(120s)
+  arguments = "--year 2027 --latitude 64.18 --longitude -51.72 --on -4 --off -4 --utc-offset -02:00"
+    + " --dst-start '27 Mar 23:00' --dst-end '30 Oct 24:00' --dst-shift 60"
+    + " --dim '23:30-04:00=50 on Sat'"
+  expect_lines(arguments, """
+    Dimming  23:30-04:00=50% on Sat
+    2027-03-27 Sat  -02:00    9h01m    100%  06:34 off, 20:33 on at 100%
+    2027-03-28 Sun  changes   9h54m    100%  00:00-01:00 down to 50% (for the skipped 23:30), 04:00-01:00 up to 100%, 07:30-01:00 off, 21:36-01:00 on at 100%
+    2027-10-30 Sat  changes  15h42m    100%  09:31-01:00 off, 18:49-01:00 on at 100%, 23:30-01:00 down to 50%
+    2027-10-31 Sun  -02:00   14h47m     50%  04:00 up to 100%, 08:33 off, 17:46 on at 100%
+    Lit in 2027: 3619h09m
+    """)
+}
+
+test "Brisbane's clauses are respelled, and match 29 February" with scenarios {
+  set_time_limit(120s)
+  arguments = "--year 2028 --latitude -27.47 --longitude 153.03 --on -4 --off -4"
+    + " --utc-offset +10:00"
+    + " --dim '23:00-05:00=60% ON friday - MON, wed-Wed in 01 december - 29 feb Except First "
+    + "saturday JANUARY'"
+    + " --dim '00:00-02:00=30 in 29 Feb'"
+  expect_lines(arguments, """
+    Dimming  23:00-05:00=60% on Fri-Mon,Wed-Wed in 1 Dec-29 Feb except first Sat Jan
+             00:00-02:00=30% in 29 Feb
+    2028-01-01 Sat  +10:00    9h36m     60%  04:39 off, 19:03 on at 100%
+    2028-01-02 Sun  +10:00    9h37m    100%  04:40 off, 19:03 on at 100%, 23:00 down to 60%
+    2028-02-29 Tue  +10:00   10h51m     60%  05:00 up to 100%, 05:26 off, 18:35 on at 100%
+    2028-03-01 Wed  +10:00   10h52m    100%  00:00 down to 30%, 02:00 up to 100%, 05:26 off, 18:34 on at 100%
+    Lit in 2028: 4168h10m
+    """)
+}
+
+test "Singapore's undimmed nights span New Year" with scenarios {
+  set_time_limit(120s)
+  arguments = "--year 2027 --latitude 1.35 --longitude 103.82 --on -4 --off -4 --utc-offset +08:00"
+    + " --dim 23:00-05:00=50 --dim 01:00-04:00=50 --undimmed '30 Dec-1 Jan'"
+  expect_lines(arguments, """
+    Dimming  23:00-05:00=50%, 01:00-04:00=50%
+    Undimmed 30 Dec-1 Jan
+    2027-01-01 Fri  +08:00   11h30m    100%  06:53 off, 19:23 on at 100%
+    2027-01-02 Sat  +08:00   11h29m    100%  06:53 off, 19:24 on at 100%, 23:00 down to 50%
+    2027-12-30 Thu  +08:00   11h30m     50%  05:00 up to 100%, 06:52 off, 19:22 on at 100%
+    2027-12-31 Fri  +08:00   11h29m    100%  06:52 off, 19:23 on at 100%
+    Lit in 2027: 4176h15m
+    """)
+}
+
+test "a mistake in a list or a clause is refused, in words that name the option" with scenarios {
+  (option, value) = each(
+    ("--undimmed", "31 Apr"),
+    ("--dim", "23:00-05:00=50 in 1 Oct-31 Mar on Fri"),
+    ("--dim", "23:00-05:00=50 in 1 Oct-last Sun Mar"),
+  )
+
+  scenarios.run(main.main, autostart: false, () => {
+    site = "--year 2027 --latitude 51.5 --longitude -0.13 --on -4 --off -4 --utc-offset +00:00"
+    ran = run_command("{site} {option} '{value}'")
+    expect ran.exit_code == 2 and ran.stdout == ""
+    expect ran.stderr.starts_with("lamps: {option} has to be ")
+  })
+}
