@@ -1,6 +1,6 @@
 // Dimming periods, and the power that they allow at each reading of the local clock.
 import ./local_time { Reading, TimeOfDay, format_time, minutes_per_day, parse_time }
-import ./nights { Clauses, Dates, allowed_dates, night_of, parse_clauses }
+import ./nights { Clauses, Dates, allowed_dates, night_at, night_of, parse_clauses }
 
 // A percentage of full power. At 0 the lamps are off.
 pub type Power = Int where 0 <= it <= 100
@@ -60,6 +60,8 @@ pub fn Period.covers(self, reading: Reading) -> Bool {
 }
 
 fn Period.is_chosen(self, reading: Reading) -> Bool {
+  claim result == @clauses.are_met(night_at(reading))
+
   @clauses.is_empty() or @clauses.choose(night_of(reading))
 }
 
@@ -67,22 +69,64 @@ fn Period.is_chosen(self, reading: Reading) -> Bool {
 // that any of the `undimmed` lists has.
 pub data Plan { periods: List<Period> = [], undimmed: List<Dates> = [] }
 
+spec fn Plan.exempts(self, reading: Int) -> Bool {
+  any dates in @undimmed { dates.include(night_at(reading)) }
+}
+
 fn Plan.is_undimmed(self, reading: Reading) -> Bool {
+  claim result == @exempts(reading)
+
   @undimmed.any(dates => dates.has(night_of(reading)))
+}
+
+spec fn is_in_force(period: Period, plan: Plan, reading: Int) -> Bool {
+  today = reading.floor_div(1440)
+  (is_in_run(period, today, reading) or is_in_run(period, today - 1, reading))
+    and period.clauses.are_met(night_at(reading))
+    and not plan.exempts(reading)
+}
+
+spec fn lowest_in_force(periods: [Period], plan: Plan, reading: Int) -> Power {
+  claim every period in periods {
+    if is_in_force(period, plan, reading) { result <= period.power }
+  }
+
+  claim result == 100 or any period in periods {
+    is_in_force(period, plan, reading) and result == period.power
+  }
+
+  last = periods.last() else return 100
+  others = lowest_in_force(periods[..periods.size - 1], plan, reading)
+  if is_in_force(last, plan, reading) { min(others, last.power) } else { others }
+}
+
+pub spec fn planned_power(plan: Plan, reading: Int) -> Power {
+  opaque
+
+  // Whatever the periods say, an undimmed night is at full power.
+  claim if plan.exempts(reading) { result == 100 }
+
+  lowest_in_force(plan.periods, plan, reading)
+}
+
+// So no night is split at midnight by the end of a week, a season or a year.
+pub proof fn changes_only_at_noon_or_a_given_time(plan: Plan, reading: Int) {
+  spec time = reading.floor_mod(1440)
+
+  require time != 720
+  require every period in plan.periods { period.start != time and period.end % 1440 != time }
+
+  claim planned_power(plan, reading - 1) == planned_power(plan, reading)
+
+  prove night_at(reading - 1) == night_at(reading)
+  prove every period in plan.periods {
+    is_in_force(period, plan, reading - 1) == is_in_force(period, plan, reading)
+  }
 }
 
 // Where periods overlap, the lowest power wins, so their order doesn't matter.
 pub fn allowed_power(plan: Plan, reading: Reading) -> Power {
-  claim if plan.is_undimmed(reading) { result == 100 }
-  claim every period in plan.periods {
-    if period.covers(reading) and period.is_chosen(reading) and not plan.is_undimmed(reading) {
-      result <= period.power
-    }
-  }
-
-  claim result == 100 or any period in plan.periods {
-    period.covers(reading) and period.is_chosen(reading) and result == period.power
-  }
+  claim result == planned_power(plan, reading)
 
   if plan.is_undimmed(reading) { return full_power }
 

@@ -1,7 +1,7 @@
 // What the lamps do over a run of minutes: the sun switches them, and the timer dims them.
 part proofs/joining
 
-import ./dimming { Plan, Power, allowed_power }
+import ./dimming { Plan, Power, allowed_power, planned_power }
 import ./local_time { Instant, Offset, Reading }
 import ./timeline { Minute, is_unbroken }
 
@@ -12,6 +12,8 @@ pub data Event { at: Instant, offset: Offset, before: Power, after: Power, due: 
 pub data Schedule { opening_power: Power, events: List<Event>, lit_minutes: Int }
 
 fn power_in(minute: Minute, plan: Plan) -> Power {
+  claim result == wanted_power(minute, plan)
+
   if minute.is_night { allowed_power(plan, minute.timer) } else { 0 }
 }
 
@@ -28,12 +30,12 @@ spec fn falls_due(previous: Minute, now: Minute, plan: Plan, due: Int) -> Bool {
   previous.is_night
     and now.is_night
     and previous.timer < due <= now.timer
-    and allowed_power(plan, due - 1) != allowed_power(plan, due)
+    and planned_power(plan, due - 1) != planned_power(plan, due)
 }
 
 // The allowed power at night, and none by day.
 pub spec fn wanted_power(minute: Minute, plan: Plan) -> Int {
-  if minute.is_night { allowed_power(plan, minute.timer) } else { 0 }
+  if minute.is_night { planned_power(plan, minute.timer) } else { 0 }
 }
 
 // Either the sun has switched the lamps or dimming has fallen due, and by day they only go off. The
@@ -41,8 +43,8 @@ pub spec fn wanted_power(minute: Minute, plan: Plan) -> Int {
 spec fn is_caused(event: Event, previous: Minute, now: Minute, plan: Plan) -> Bool {
   has_cause = match event.due {
     some(due) => falls_due(previous, now, plan, due)
-      and event.before == allowed_power(plan, due - 1)
-      and event.after == allowed_power(plan, due)
+      and event.before == planned_power(plan, due - 1)
+      and event.after == planned_power(plan, due)
     none => previous.is_night != now.is_night
       and event.before == wanted_power(previous, plan)
       and event.after == wanted_power(now, plan)
@@ -82,8 +84,8 @@ spec fn is_in_order(events: [Event]) -> Bool {
 fn events_between(previous: Minute, now: Minute, plan: Plan) -> List<Event> {
   require previous.timer <= now.timer
   claim every event in result { is_caused(event, previous, now, plan) }
-  claim is_in_order(result) and is_chained(power_in(previous, plan), result)
-  claim closing_power(power_in(previous, plan), result) == power_in(now, plan)
+  claim is_in_order(result) and is_chained(wanted_power(previous, plan), result)
+  claim closing_power(wanted_power(previous, plan), result) == wanted_power(now, plan)
   claim every due in previous.timer + 1..=now.timer {
     times_listed(result, due) == if falls_due(previous, now, plan, due) { 1 } else { 0 }
   }
@@ -100,7 +102,7 @@ fn events_between(previous: Minute, now: Minute, plan: Plan) -> List<Event> {
         is_caused(event, previous, now, plan) and event.due is some(listed) and listed < due
       }
 
-      invariant closing_power(power_in(previous, plan), events) == allowed_power(plan, due - 1)
+      invariant closing_power(wanted_power(previous, plan), events) == planned_power(plan, due - 1)
       invariant every passed in previous.timer + 1..due {
         times_listed(events, passed) == if falls_due(previous, now, plan, passed) { 1 } else { 0 }
       }
@@ -182,10 +184,10 @@ pub fn schedule(minutes: [Minute], plan: Plan) -> Schedule {
   var events = List<Event>(), lit_minutes = 0
   for i in 1..minutes.size {
     invariant every j in 0..minutes.size {
-      obeyed(opening_power, events, minutes[j].at) == power_in(minutes[min(j, i - 1)], plan)
+      obeyed(opening_power, events, minutes[j].at) == wanted_power(minutes[min(j, i - 1)], plan)
     }
 
-    invariant lit_minutes == minutes[1..i].count(minute => power_in(minute, plan) > 0)
+    invariant lit_minutes == minutes[1..i].count(minute => wanted_power(minute, plan) > 0)
     invariant is_in_order(events) and is_chained(opening_power, events)
     invariant every event in events { event.at <= minutes[i - 1].at }
     invariant every event in events {
@@ -200,7 +202,7 @@ pub fn schedule(minutes: [Minute], plan: Plan) -> Schedule {
 
     more = events_between(minutes[i - 1], minutes[i], plan)
     prove every j in 0..minutes.size {
-      obeyed(opening_power, events + more, minutes[j].at) == power_in(minutes[min(j, i)], plan)
+      obeyed(opening_power, events + more, minutes[j].at) == wanted_power(minutes[min(j, i)], plan)
     } by {
       obeying_more(opening_power, events, more, minutes[i].at, minutes[j].at)
     }

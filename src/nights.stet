@@ -5,8 +5,18 @@ import ./local_time { Reading, date_of }
 
 const noon = 12 * 60
 
-// A night runs from 12:00 on its date until 12:00 the next day.
-pub fn night_of(reading: Reading) -> time.Date { date_of(reading - noon) }
+// A night runs from 12:00 on its date until 12:00 the next day. The clamp only gives this a value
+// outside the years 0 to 9999, which no calendar reaches.
+pub spec fn night_at(reading: Int) -> time.Date {
+  time.Date.from_day_number((reading - 720).floor_div(1440).clamp(-719_528, 2_932_896))
+}
+
+pub fn night_of(reading: Reading) -> time.Date {
+  claim result == night_at(reading)
+  claim time.epoch_day(result) * 1440 + 720 <= reading < (time.epoch_day(result) + 1) * 1440 + 720
+
+  date_of(reading - noon)
+}
 
 // A date in any year. Unlike in a daylight saving rule, it may be 29 February.
 pub data MonthDay { month: time.Month, day: time.Day } where day <= longest_month(month)
@@ -52,8 +62,37 @@ fn parse_date_item(text: Str) -> DateItem? {
   }
 }
 
+// A date as the number YYYYMMDD, whether or not its year has it.
+spec fn numbered(year: Int, month: Int, day: Int) -> Int { year * 10_000 + month * 100 + day }
+
+// The range that begins in `year` is one unbroken run of nights, even if it passes New Year.
+spec fn is_in_season(first: MonthDay, last: MonthDay, year: Int, night: time.Date) -> Bool {
+  start = numbered(year, first.month, first.day)
+  last_year = if numbered(year, last.month, last.day) < start { year + 1 } else { year }
+  start <= numbered(night.year, night.month, night.day) <= numbered(last_year, last.month, last.day)
+}
+
+spec fn DateItem.names(self, night: time.Date) -> Bool {
+  match self {
+    :one(only) => night.month == only.month and night.day == only.day
+    :range(first, last) => is_in_season(first, last, night.year, night)
+      or is_in_season(first, last, night.year - 1, night)
+    :weekday(week, weekday, month) => night.month == month
+      and time.weekday_of(night) == weekday
+      and match week {
+        :first => night.day <= 7
+        :second => 7 < night.day <= 14
+        :third => 14 < night.day <= 21
+        :fourth => 21 < night.day <= 28
+        :last => night.day + 7 > time.month_length(night.year, night.month)
+      }
+  }
+}
+
 // Comparing months and days needs no special case for a year that has no 29 February.
 fn DateItem.matches(self, night: time.Date) -> Bool {
+  claim result == @names(night)
+
   day = (night.month, night.day)
   match self {
     :one(only) => day == (only.month, only.day)
@@ -96,7 +135,15 @@ pub Dates is FromText {
   }
 }
 
-pub fn Dates.has(self, night: time.Date) -> Bool { @items.any(item => item.matches(night)) }
+pub spec fn Dates.include(self, night: time.Date) -> Bool {
+  any item in @items { item.names(night) }
+}
+
+pub fn Dates.has(self, night: time.Date) -> Bool {
+  claim result == @include(night)
+
+  @items.any(item => item.matches(night))
+}
 
 pub type WeekdayItem = one(Weekday) | range(Weekday, Weekday)
 
@@ -117,7 +164,18 @@ fn parse_weekday_item(text: Str) -> WeekdayItem? {
   }
 }
 
+// Counting on from a range's first day, the night's comes no later than its last.
+spec fn WeekdayItem.names(self, night: time.Date) -> Bool {
+  day = time.weekday_of(night)
+  match self {
+    :one(only) => day == only
+    :range(first, last) => (day - first).floor_mod(7) <= (last - first).floor_mod(7)
+  }
+}
+
 fn WeekdayItem.matches(self, night: time.Date) -> Bool {
+  claim result == @names(night)
+
   day = night.weekday()
   match self {
     :one(only) => day == only
@@ -141,7 +199,15 @@ fn parse_weekdays(text: Str) -> Weekdays? {
   Weekdays { items }
 }
 
-fn Weekdays.has(self, night: time.Date) -> Bool { @items.any(item => item.matches(night)) }
+spec fn Weekdays.include(self, night: time.Date) -> Bool {
+  any item in @items { item.names(night) }
+}
+
+fn Weekdays.has(self, night: time.Date) -> Bool {
+  claim result == @include(night)
+
+  @items.any(item => item.matches(night))
+}
 
 // A period's `on`, `in` and `except`. With none of them, it's for every night.
 pub data Clauses { on: Weekdays? = none, during: Dates? = none, except: Dates? = none }
@@ -175,7 +241,16 @@ pub fn parse_clauses(text: Str) -> Clauses? {
 
 pub fn Clauses.is_empty(self) -> Bool { @on is none and @during is none and @except is none }
 
+// The night matches `on` and `in`, where they're given, and doesn't match `except`.
+pub spec fn Clauses.are_met(self, night: time.Date) -> Bool {
+  (if @on is some(weekdays) { weekdays.include(night) })
+    and (if @during is some(dates) { dates.include(night) })
+    and if @except is some(excepted) { not excepted.include(night) }
+}
+
 pub fn Clauses.choose(self, night: time.Date) -> Bool {
+  claim result == @are_met(night)
+
   if @on is some(weekdays) and not weekdays.has(night) { return false }
   if @during is some(dates) and not dates.has(night) { return false }
   not (@except is some(excepted) and excepted.has(night))
