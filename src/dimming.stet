@@ -109,7 +109,8 @@ pub spec fn planned_power(plan: Plan, reading: Int) -> Power {
   lowest_in_force(plan.periods, plan, reading)
 }
 
-// So no night is split at midnight by the end of a week, a season or a year.
+// The power changes only at noon or where a period starts or ends, so the end of a week, a season
+// or a year never splits a night at midnight.
 pub proof fn changes_only_at_noon_or_a_given_time(plan: Plan, reading: Int) {
   spec time = reading.floor_mod(1440)
 
@@ -117,11 +118,6 @@ pub proof fn changes_only_at_noon_or_a_given_time(plan: Plan, reading: Int) {
   require every period in plan.periods { period.start != time and period.end % 1440 != time }
 
   claim planned_power(plan, reading - 1) == planned_power(plan, reading)
-
-  prove night_at(reading - 1) == night_at(reading)
-  prove every period in plan.periods {
-    is_in_force(period, plan, reading - 1) == is_in_force(period, plan, reading)
-  }
 }
 
 // Where periods overlap, the lowest power wins, so their order doesn't matter.

@@ -60,7 +60,10 @@ pub proof fn joined(
   require are_right(next_power, late, minutes[cut..], plan)
   claim are_right(opening_power, early + late, minutes, plan)
 
+  // The early events are all on one side of the cut,
   stay_inside(early, minutes[..cut + 1], plan)
+
+  // and the late ones on the other.
   stay_inside(late, minutes[cut..], plan)
   joined_powers(opening_power, early, late, minutes, cut, plan)
   joined_counts(early, late, minutes, cut, plan)
