@@ -107,13 +107,23 @@ each event's time. They're about runs that finish: that none crashes is only tes
 - The calendar is followed from three days before New Year. If the sun is between the thresholds
   then, it starts in the state that the last crossing left, looking back up to 366 days.
 
+**Chosen nights,** which go by the clock, where "night" above and below goes by the sun
+
+- A period is in force just when the clock is within its times, in a noon-to-noon night that its
+  clauses choose and that isn't undimmed. When clocks go back, the latest time yet shown counts.
+- A list matches just the nights that its items name, including ranges that wrap, 29 February and
+  days such as `last Sat Aug`.
+- On an undimmed night, the events give full power whenever the sun calls for lamps.
+- Dimming changes only at noon or at a period's own start or end, so the end of a week, season or
+  year never splits a night at midnight.
+
 **The events,** both of each day and of the whole year read as one list
 
 - Following them gives the lowest power of the periods in force all night, or full power if there
   are none, and no power by day. No event lights a lamp by day.
 - Every event comes from night beginning or ending, or from a change in dimming during the night.
   They're in order, and none is listed twice.
-- A dimming period is one unbroken run of clock time, even across midnight.
+- A dimming period's times are one unbroken run of clock time, even across midnight.
 - Each change in dimming during the night is listed exactly once, at the instant when the clock
   first reaches or passes its time, however it jumps or repeats. In a minute in which night begins
   or ends, only the sun's event is listed.
@@ -131,11 +141,11 @@ each event's time. They're about runs that finish: that none crashes is only tes
 
 - The sun's position, against published examples, and to 0.02 degrees against the Astronomical
   Almanac's formulas from 1800 to 2200.
-- Reading the options' text, and that the calendar is made from the settings that were read.
-  Daylight saving rules are also compared with the tz database.
+- Reading the options' text, including clauses and lists, and that the calendar is made from the
+  settings that were read. Daylight saving rules are also compared with the tz database.
 - That one year's calendar runs into the next, with rules that change the clocks around New Year.
 - The rest of the printed text: that each row has all of its events, their wording, the time in
   "for the skipped 02:30", the other columns, the monthly tables and totals, the year's total, and
-  the heading with its changes of clocks. Whole printed years, from pole to pole, are read back and
-  compared minute by minute with a plain model, which takes its clock from the tz database but
-  shares the formula for the sun.
+  the heading with its lists and changes of clocks. Whole printed years, from pole to pole, are read
+  back and compared minute by minute with a plain model, which takes its clock from the tz database
+  and chooses nights in its own way, but shares the formula for the sun.
