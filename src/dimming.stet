@@ -76,7 +76,9 @@ spec fn Plan.exempts(self, reading: Int) -> Bool {
 fn Plan.is_undimmed(self, reading: Reading) -> Bool {
   claim result == @exempts(reading)
 
-  @undimmed.any(dates => dates.has(night_of(reading)))
+  if @undimmed.is_empty() { return false }
+  night = night_of(reading)
+  @undimmed.any(dates => dates.has(night))
 }
 
 spec fn is_in_force(period: Period, plan: Plan, reading: Int) -> Bool {
