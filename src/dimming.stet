@@ -59,26 +59,12 @@ pub fn Period.covers(self, reading: Reading) -> Bool {
   is_covered
 }
 
-fn Period.is_chosen(self, reading: Reading) -> Bool {
-  claim result == @clauses.are_met(night_at(reading))
-
-  @clauses.is_empty() or @clauses.choose(night_of(reading))
-}
-
 // All that the engineer has asked for in the way of dimming. No period is in force during a night
 // that any of the `undimmed` lists has.
 pub data Plan { periods: List<Period> = [], undimmed: List<Dates> = [] }
 
 spec fn Plan.exempts(self, reading: Int) -> Bool {
   any dates in @undimmed { dates.include(night_at(reading)) }
-}
-
-fn Plan.is_undimmed(self, reading: Reading) -> Bool {
-  claim result == @exempts(reading)
-
-  if @undimmed.is_empty() { return false }
-  night = night_of(reading)
-  @undimmed.any(dates => dates.has(night))
 }
 
 spec fn is_in_force(period: Period, plan: Plan, reading: Int) -> Bool {
@@ -126,11 +112,31 @@ pub proof fn changes_only_at_noon_or_a_given_time(plan: Plan, reading: Int) {
 pub fn allowed_power(plan: Plan, reading: Reading) -> Power {
   claim result == planned_power(plan, reading)
 
-  if plan.is_undimmed(reading) { return full_power }
+  // This runs for every minute, so it first tries to do without working out the night's date.
+  var lowest: Power = full_power, needs_date = not plan.undimmed.is_empty()
+  for i, period in plan.periods {
+    invariant if not plan.exempts(reading) { planned_power(plan, reading) <= lowest }
+    invariant if not needs_date {
+      plan.undimmed.size == 0 and lowest == lowest_in_force(plan.periods[..i], plan, reading)
+    }
 
-  var lowest: Power = full_power
-  for period in plan.periods {
-    if period.covers(reading) and period.is_chosen(reading) { lowest = min(lowest, period.power) }
+    if period.covers(reading) {
+      if period.clauses.is_empty() { lowest = min(lowest, period.power) } else { needs_date = true }
+    }
+  }
+
+  if not needs_date { return lowest }
+
+  night = night_of(reading)
+  if plan.undimmed.any(dates => dates.has(night)) { return full_power }
+  for i, period in plan.periods {
+    invariant planned_power(plan, reading)
+      <= lowest
+      <= lowest_in_force(plan.periods[..i], plan, reading)
+
+    if period.covers(reading) and period.clauses.choose(night) {
+      lowest = min(lowest, period.power)
+    }
   }
 
   lowest

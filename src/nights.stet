@@ -1,5 +1,4 @@
 // Nights, and the lists that choose among them. A night is known by the date on which it begins.
-import hint
 import time
 import ./date_names { Week, Weekday, parse_month, parse_weekday, short_month, short_weekday }
 import ./local_time { Reading, date_of }
@@ -16,8 +15,6 @@ pub fn night_of(reading: Reading) -> time.Date {
   claim result == night_at(reading)
   claim time.epoch_day(result) * 1440 + 720 <= reading < (time.epoch_day(result) + 1) * 1440 + 720
 
-  // If it's inlined, the date is worked out every minute, even for a plan that never asks for it.
-  hint.no_inline()
   date_of(reading - noon)
 }
 
