@@ -183,11 +183,14 @@ pub fn schedule(minutes: [Minute], plan: Plan) -> Schedule {
   opening_power = power_in(minutes[0], plan)
   var events = List<Event>(), lit_minutes = 0
   for i in 1..minutes.size {
+    // The events so far give the right power up to the last minute done, and hold it from there on.
     invariant every j in 0..minutes.size {
       obeyed(opening_power, events, minutes[j].at) == wanted_power(minutes[min(j, i - 1)], plan)
     }
 
     invariant lit_minutes == minutes[1..i].count(minute => wanted_power(minute, plan) > 0)
+
+    // They follow one another, and all come before any that this minute adds.
     invariant is_in_order(events) and is_chained(opening_power, events)
     invariant every event in events { event.at <= minutes[i - 1].at }
     invariant every event in events {
