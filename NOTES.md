@@ -2,7 +2,10 @@
 
 ## Open questions about the spec
 
-None.
+- `--csv` has plain times, but when clocks go back a plain time can name two instants, which rule 6
+  forbids. So the time stays plain, and just those rows get their offset as a remark, as in
+  `dimming (UTC+01:00)`. A controller that's given only the date and time still can't tell the two
+  apart. Is the remark enough, or should the offset have a column?
 
 ## Rules that must always hold
 
@@ -17,6 +20,8 @@ None.
    are at full power whenever the sun calls for them.
 9. A night is never split at midnight, even at the end of a week, season or year, or when clocks
    change.
+10. The `--csv` list has the calendar's events, each once and in the order in which they happen, and
+    no others.
 
 ## Other rules
 
@@ -32,6 +37,8 @@ None.
   skipped gap between two periods at 0% is likewise listed as on and then off in the same minute.
 - A day begins when the clock first reaches or passes its midnight. If clocks then go back across
   midnight, the repeated time belongs to the new day, and an event in it is printed with its date.
+- The year begins as 1 January does, so the list's `start` row is later than 00:00 if clocks skip
+  that midnight. If they go back across it, a row dated 31 December may follow the `start` row.
 - A night likewise begins when the clock first reaches or passes its noon. If clocks then go back
   across noon, the repeated time belongs to the new night.
 - Only changes of power are listed. So a dimming period's start or end isn't, if it's by day or
