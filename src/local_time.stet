@@ -129,3 +129,14 @@ pub fn LocalClock.offset_at(self, at: Instant) -> Offset {
 
   @changes.last_where(change => change.at <= at)?.offset else @first
 }
+
+// Whether the clock shows the same reading at another instant, be it earlier or later.
+pub fn LocalClock.is_repeated(self, at: Instant) -> Bool {
+  reading = at + @offset_at(at).minutes
+  var offsets = @changes.map(change => change.offset)
+  offsets.push(@first)
+  offsets.any(offset => {
+    other = reading - offset.minutes
+    other != at and @offset_at(other) == offset
+  })
+}

@@ -42,3 +42,24 @@ test "a change applies from its own instant" {
 
   expect [99, 100, 199, 200].map(at => clock.offset_at(at)) == [winter, summer, summer, winter]
 }
+
+test "both passes through a repeated time are repeated, and nothing around a jump is" {
+  shift = each(1, 60, 1439)
+  (winter, summer) = (Offset { minutes: -30 }, Offset { minutes: shift - 30 })
+  clock = LocalClock {
+    first: summer,
+    changes: [Change { at: 0, offset: winter }, Change { at: 1440, offset: summer }],
+  }
+
+  for at in -3000..3000 { expect clock.is_repeated(at) == (-shift <= at < shift) }
+}
+
+test "a change to the offset that the clock already has repeats nothing" {
+  (winter, summer) = (Offset { minutes: 60 }, Offset { minutes: 120 })
+  clock = LocalClock {
+    first: summer,
+    changes: [Change { at: 0, offset: winter }, Change { at: 1440, offset: winter }],
+  }
+
+  for at in -3000..3000 { expect clock.is_repeated(at) == (-60 <= at < 60) }
+}
