@@ -4,6 +4,7 @@ import io
 import ./calendar { Year }
 import ./daylight_saving { DaylightSaving, Rule }
 import ./dimming { Period, Plan }
+import ./event_list
 import ./local_time { LocalClock, Offset, OffsetMinutes, minutes_per_day }
 import ./nights { Dates }
 import ./photocell { Thresholds }
@@ -38,6 +39,7 @@ data Options {
   dst_shift: Shift?,      // how far they move (default: 60)
   dim: List<Period>,      // such as 23:00-05:00=50; where periods overlap, the lowest power wins
   undimmed: List<Dates>,  // nights on which no period is in force, such as '24 Dec,31 Dec'
+  csv: Bool,              // list the events for a spreadsheet, in place of the calendar
 }
 
 Options is cli.Cli {
@@ -103,9 +105,21 @@ fn Options.site(self) -> Site {
 
 fn main() -> u8 {
   options = cli.read<Options>("lamps", reject_repeats: true) catch e { return cli.report(e) }
+
+  // `reject_repeats` only covers the options that take a value.
+  if Env.args().count(argument => argument == "--csv") > 1 {
+    return cli.report(cli.invalid("lamps", "--csv was given twice"))
+  }
+
   site = options.site() catch e { return cli.report(e) }
   plan = Plan { periods: options.dim, undimmed: options.undimmed }
-  io.write_stdout(report.text(site, plan, options.year)) catch e {
+  output = if options.csv {
+    event_list.text(site, plan, options.year)
+  } else {
+    report.text(site, plan, options.year)
+  }
+
+  io.write_stdout(output) catch e {
     return io.report(3, "lamps: the calendar is incomplete: {e}")
   }
 

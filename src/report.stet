@@ -160,11 +160,15 @@ table change_of_power(before: Power, after: Power) -> Text {
 }
 
 fn action(event: Event) -> Text {
-  change = change_of_power(event.before, event.after)
+  change_of_power(event.before, event.after) + skipped_remark(event)
+}
+
+// Gives the time that an event was set for if the clock has skipped it, and is otherwise empty.
+pub fn skipped_remark(event: Event) -> Text {
   if event.due is some(due) and due != event.at + event.offset.minutes {
-    "{change} (for the skipped {format_time(time_of(due))})"
+    " (for the skipped {format_time(time_of(due))})"
   } else {
-    change
+    ""
   }
 }
 
