@@ -1,6 +1,6 @@
 // Reads a printed calendar as an engineer would, and compares each minute of the year with a plain
 // model. The model takes its clock from the tz database, and shares only `sun.elevation` with the
-// program.
+// program. The list for a spreadsheet is then compared with that calendar.
 import time
 import tzdata
 import zone { LocalTime, Zone }
@@ -237,6 +237,33 @@ fn check_calendar(town: Town, calendar: Str) {
   expect calendar.ends_with("\nLit in {town.year}: {hours(monthly.sum())}\n")
 }
 
+fn expected_row(clocks: Zone, at: Int, power: Int, note: Str) -> Text {
+  is_repeated = clocks.to_moment(clocks.to_local(moment_of(at))) is :ambiguous(_, _)
+  remark = if is_repeated { " (UTC{offset_in(clocks, at)})" } else { "" }
+  "{clocks.format("%Y-%m-%d,%H:%M", moment_of(at))},{power},{note}{remark}"
+}
+
+// The list has just the calendar's events. The calendar doesn't say which of them are the sun's, so
+// those are the ones in a minute when the lamps would switch even with no dimming.
+fn check_list(town: Town, calendar: Str, list: Str) {
+  clocks = tzdata.load(town.zone) else panic("that's a zone")
+  start = minute_of(clocks.start_of_day(time.Date { year: town.year, month: 1, day: 1 }))
+  end = minute_of(clocks.start_of_day(time.Date { year: town.year + 1, month: 1, day: 1 }))
+  undimmed = expected_powers(Town { ..town, periods: [] }, clocks, start - 1, end)
+
+  rows = calendar.lines().filter(line => line.starts_with("{town.year}-"))
+  var expected: List<Text> = ["date,time,power,note"]
+  expected.push(expected_row(clocks, start, read_power(word(rows[0], 4)), "start"))
+  for event in rows.flat_map(row => read_events(row)) {
+    is_sun = undimmed[event.at - start] != undimmed[event.at - start + 1]
+    remark = if event.action.cut('(') is (_, some(words)) { " ({words}" } else { "" }
+    note = "{if is_sun { "sun" } else { "dimming" }}{remark}"
+    expected.push(expected_row(clocks, event.at, read_power(event.action), note))
+  }
+
+  expect list == expected.join("\n") + "\n"
+}
+
 fn check(town: Town) {
   arguments = "--year {town.year} --latitude {town.latitude} --longitude {town.longitude}"
     + " --on {town.on} --off {town.off} {town.clock}"
@@ -246,6 +273,10 @@ fn check(town: Town) {
     ran = run_command(arguments)
     expect ran.exit_code == 0 and ran.stderr == ""
     check_calendar(town, ran.stdout)
+
+    listed = run_command("{arguments} --csv")
+    expect listed.exit_code == 0 and listed.stderr == ""
+    check_list(town, ran.stdout, listed.stdout)
   })
 }
 

@@ -6,18 +6,18 @@ expect_line() {
   grep -qxF -- "$1" out || { echo "missing line: $1"; exit 1; }
 }
 
-expect_days() {
+expect_rows() {
   found=$(grep -c "^[0-9]\{4\}-.*$2" out || true)
-  [ "$found" = "$1" ] || { echo "expected $1 days with '$2', but found $found"; exit 1; }
+  [ "$found" = "$1" ] || { echo "expected $1 rows with '$2', but found $found"; exit 1; }
 }
 
 # A town with daylight saving, and a dimming period inside the hour that's skipped and repeated.
 "$PROGRAM" --year 2027 --latitude 51.5074 --longitude -0.1278 --on -4 --off -3 \
   --utc-offset +00:00 --dst-start 'last Sun Mar 01:00' --dst-end 'last Sun Oct 02:00' \
   --dim 23:00-05:00=50 --dim 01:15-01:45=30 > out
-expect_days 365 'down to 30%'
-expect_days 365 'up to 50%'
-expect_days 2 changes
+expect_rows 365 'down to 30%'
+expect_rows 365 'up to 50%'
+expect_rows 2 changes
 expect_line 'Place    51.5074 degrees north, 0.1278 degrees west'
 expect_line 'Clocks   2027-03-28 01:00+00:00 becomes 2027-03-28 02:00+01:00'
 expect_line '         2027-10-31 02:00+01:00 becomes 2027-10-31 01:00+00:00'
@@ -27,8 +27,8 @@ expect_line "2027-10-31 Sun  changes  14h40m     50%  01:15+01:00 down to 30%, \
 
 # At a pole, lamps switch twice a year.
 "$PROGRAM" --year 2028 --latitude -90 --longitude 0 --on -0.833 --utc-offset +12:00 > out
-expect_days 366 ''
-expect_days 364 'all day$'
+expect_rows 366 ''
+expect_rows 364 'all day$'
 expect_line 'Clocks   UTC+12:00 all year'
 
 # The most work: a dimming period for every minute, and a sun that never leaves twilight.
@@ -38,8 +38,17 @@ periods=$(awk 'BEGIN {
 }')
 "$PROGRAM" --year 2200 --latitude 90 --longitude 180 --on 90 --off -90 --utc-offset -23:59 \
   $periods > out
-expect_days 365 'on all day, 00:00 down to 1%, 00:01 up to 2%, .*, 23:59 up to 40%$'
+expect_rows 365 'on all day, 00:00 down to 1%, 00:01 up to 2%, .*, 23:59 up to 40%$'
 expect_line 'Lit in 2200: 8760h00m'
+
+# The longest list: the header, the start and an event for every minute. Clocks move as far as they
+# can, so nearly a day is skipped, and later repeated.
+"$PROGRAM" --year 2200 --latitude 90 --longitude 180 --on 90 --off -90 --utc-offset -23:59 \
+  --dst-start '1 Apr 00:00' --dst-end '1 Oct 23:59' --dst-shift 1439 $periods --csv > out
+expect_line 'date,time,power,note'
+expect_rows 525601 ''
+expect_rows 1439 ',dimming (for the skipped ..:..)$'
+expect_rows 1439 ',dimming (UTC+00:00)$'
 
 # A period of its own for every night, which switches off for two hours across midnight.
 set --
@@ -50,15 +59,17 @@ for month in Jan:31 Feb:29 Mar:31 Apr:30 May:31 Jun:30 Jul:31 Aug:31 Sep:30 Oct:
 done
 "$PROGRAM" --year 1800 --latitude 90 --longitude 180 --on 90 --off -90 --utc-offset +23:59 \
   "$@" --undimmed '31 Dec' > out
-expect_days 364 '23:00 off'
-expect_days 364 '01:00 on at 100%'
+expect_rows 364 '23:00 off'
+expect_rows 364 '01:00 on at 100%'
 expect_line 'Lit in 1800: 8032h00m'
 
 # Lost output is reported.
 if [ -w /dev/full ]; then
-  code=0
-  "$PROGRAM" --year 1800 --latitude 0 --longitude 0 --on 0 --utc-offset +00:00 > /dev/full 2> out \
-    || code=$?
-  [ "$code" = 3 ] || { echo "expected exit code 3, but got $code"; exit 1; }
-  grep -q 'the calendar is incomplete' out
+  for layout in '' --csv; do
+    code=0
+    "$PROGRAM" --year 1800 --latitude 0 --longitude 0 --on 0 --utc-offset +00:00 $layout \
+      > /dev/full 2> out || code=$?
+    [ "$code" = 3 ] || { echo "expected exit code 3, but got $code"; exit 1; }
+    grep -q 'the calendar is incomplete' out
+  done
 fi
