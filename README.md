@@ -32,6 +32,7 @@ It has a table for each month, and the hours lit for each day, month and year. S
 | `--dst-shift` | How many minutes they move. The default is 60. |
 | `--dim` | A daily period in clock time, and its whole percentage of full power. Midnight is 00:00 as a start, and 00:00 or 24:00 as an end. It may be repeated, and **where periods overlap, the lowest power wins.** At 0 the lamps are off. It may be followed by `on`, `in` and `except`, as below. |
 | `--undimmed` | The dates of nights during which no period is in force, such as `'24 Dec,31 Dec'`. It may be repeated. |
+| `--csv` | Prints a list of the events in place of the calendar, as below. It takes no value. |
 
 When clocks change, a dimming event happens as soon as the clock has reached or passed its time: on
 the first pass through a repeated hour, or at the jump over a skipped one.
@@ -66,6 +67,30 @@ three holidays:
 A period that spans noon is in force only for the part that's in a chosen night, so
 `00:00-24:00=70 on Fri` lasts from Friday noon until Saturday noon. When clocks change, an event
 goes by the night of the time that it was due.
+
+## A list for a spreadsheet
+
+With `--csv`, there's a header, a `start` row with the power carried over as the year begins, and
+then a row for each of the calendar's events. Some of Tromsø's:
+
+    date,time,power,note
+    2027-01-01,00:00,50,start
+    2027-01-01,02:30,30,dimming
+    2027-03-28,03:00,30,dimming (for the skipped 02:30)
+    2027-03-28,06:07,0,sun
+    2027-10-31,02:30,30,dimming (UTC+02:00)
+
+- `date` and `time` are what the local clock shows, with no offset.
+- `power` is the whole percentage from then on. Off is `0`.
+- `note` is `sun` if the sun switched the lamps, and `dimming` for a dimming event, even one to or
+  from 0. Any remark follows in brackets. No field holds a comma or needs quotes.
+
+**When clocks go back, they show some times twice, and only the note says which is meant.** Any row
+at such a time has its offset from universal time as a remark. Above, `(UTC+02:00)` is the first
+02:30, and `(UTC+01:00)` would be the second.
+
+Rows are in the order in which they happen, so don't sort them by time. It can go back with the
+clocks, and where rows share a minute, the last one's power holds.
 
 ## Limits of the sun's position
 

@@ -27,6 +27,10 @@ type Shift = Int where 0 < it < minutes_per_day, "has to be from 1 to 1439"
 // WEEKDAYS has items such as Fri and Sun-Thu. DATES has items such as 24 Dec, 1 Oct-31 Mar and
 // last Sat Aug (first to fourth or last, and not in a range). Items are separated by commas. A
 // range includes both ends, and may wrap round the week or year.
+//
+// --csv prints the columns date,time,power,note: a row for the start of the year, and then one for
+// each event. The power is a percentage, and the note is start, sun or dimming. Times are what the
+// clock shows. If it shows one twice, the note adds the offset, as in 'dimming (UTC+01:00)'.
 data Options {
   year: Year,             // from 1800 to 2200
   latitude: Latitude,     // negative for south

@@ -153,3 +153,12 @@ test "the help explains the clauses, and whose the small hours are" with scenari
     }
   })
 }
+
+test "the help explains --csv" with scenarios {
+  scenarios.run(main, autostart: false, () => {
+    help = run_command("--help").stdout
+    for words in ["  --csv  ", "date,time,power,note", "dimming (UTC+01:00)"] {
+      expect help.contains(words)
+    }
+  })
+}
