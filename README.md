@@ -113,7 +113,8 @@ day.
 
 The proofs start from the options once they've been read, and from the formula for the sun's
 elevation, whatever it gives. They end at the year's list of days and events, and at the text of
-each event's time. They're about runs that finish: that none crashes is only tested.
+each event's time and, with `--csv`, its power. They're about runs that finish: that none crashes is
+only tested.
 
 **The clock**
 
@@ -159,8 +160,15 @@ each event's time. They're about runs that finish: that none crashes is only tes
 
 **Printed times**
 
-- The text for an event's time, read with its row's date and offset where it has none of its own,
-  names exactly one instant, which is the event's.
+- In the calendar, the text for an event's time, read with its row's date and offset where it has
+  none of its own, names exactly one instant, which is the event's.
+
+**The `--csv` list**
+
+- The first row has the instant and the power at which the calendar begins. The rest have those of
+  its events, each once and in order, and there are no others.
+- A row's date and time are what the clock shows at its instant. With any offset in its remark, they
+  fit no other instant.
 
 **Only tested**
 
@@ -174,3 +182,6 @@ each event's time. They're about runs that finish: that none crashes is only tes
   the heading with its lists and changes of clocks. Whole printed years, from pole to pole, are read
   back and compared minute by minute with a plain model, which takes its clock from the tz database
   and chooses nights in its own way, but shares the formula for the sun.
+- The rest of the `--csv` list: the header, the notes' words, that only repeated times have an
+  offset, and that the rows are made from the year's calendar and all printed. Each of those years'
+  lists is compared with its printed calendar and the tz database.

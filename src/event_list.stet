@@ -1,20 +1,59 @@
 // Lists the calendar's events as comma-separated values, for a spreadsheet.
-import ./calendar { Year }
+import time
+import ./calendar { Day, Year }
 import ./dimming { Plan, Power }
 import ./lamps { Event }
-import ./local_time { Instant, LocalClock, date_of, format_time, time_of }
+import ./local_time {
+  Instant, LocalClock, date_of, format_time, minutes_shown, offset_shown, time_of,
+}
 import ./report { skipped_remark }
 import ./timeline { Site }
 
 pub fn text(site: Site, plan: Plan, year: Year) -> Text {
-  days = calendar.year(site, plan, year)
-  var list = "date,time,power,note\n"
-  list.add(row(site.clock, days[0].start, days[0].schedule.opening_power, "start"))
+  "date,time,power,note\n{rows(site.clock, calendar.year(site, plan, year)).join("\n")}\n"
+}
+
+// The offset that someone would read from a last remark such as (UTC+01:00).
+spec fn offset_remarked(line: [u8]) -> Int? {
+  if line.size < 11 { return none }
+  remark = line[line.size - 11..]
+  if remark[..4] == "(UTC".bytes and remark[10] == ')' { offset_shown(remark[4..10]) } else { none }
+}
+
+// At this instant the clock shows the row's date and time, and has any offset that the row gives.
+spec fn could_mean(line: [u8], clock: LocalClock, at: Int) -> Bool {
+  line.size >= 16
+    and time.parsed_date(line[..10]) is some(date)
+    and minutes_shown(line[11..16]) is some(minutes)
+    and clock.reading_at(at) == time.epoch_day(date) * 1440 + minutes
+    and if offset_remarked(line) is some(offset) { clock.reading_at(at) == at + offset }
+}
+
+// The row names this instant and no other, and gives this power.
+spec fn tells(line: [u8], clock: LocalClock, at: Int, power: Power) -> Bool {
+  opaque
+  could_mean(line, clock, at)
+    and (every other: Int {
+      if could_mean(line, clock, other) { other == at }
+    })
+    and line[16..].starts_with(",{power},".bytes)
+}
+
+fn rows(clock: LocalClock, days: [Day]) -> List<Text> {
+  require days.size > 0
+
+  // After the start come the calendar's events, each once and in its order, and no others.
+  spec listed = days.flat_map(day => day.schedule.events)
+  claim result.size == 1 + listed.size
+  claim tells(result[0].bytes, clock, days[0].start, days[0].schedule.opening_power)
+  claim every i, event in listed { tells(result[i + 1].bytes, clock, event.at, event.after) }
+
+  var lines: List<Text> = [row(clock, days[0].start, days[0].schedule.opening_power, "start")]
   for event in days.flat_map(day => day.schedule.events) {
-    list.add(row(site.clock, event.at, event.after, cause(event)))
+    lines.push(row(clock, event.at, event.after, cause(event)))
   }
 
-  list
+  lines
 }
 
 fn cause(event: Event) -> Text {
@@ -23,8 +62,11 @@ fn cause(event: Event) -> Text {
 
 // Times are plain, so one that the clock shows twice needs a remark to name just one instant.
 fn row(clock: LocalClock, at: Instant, power: Power, note: Str) -> Text {
+  proved require not note.bytes.has('U')  // So it can't be taken for a remark with an offset.
+  claim tells(result.bytes, clock, at, power)
+
   offset = clock.offset_at(at)
   reading = at + offset.minutes
   remark = if clock.is_repeated(at) { " (UTC{offset})" } else { "" }
-  "{date_of(reading)},{format_time(time_of(reading))},{power},{note}{remark}\n"
+  "{date_of(reading)},{format_time(time_of(reading))},{power},{note}{remark}"
 }

@@ -101,6 +101,7 @@ pub data LocalClock { first: Offset, changes: List<Change> = [] }
 
 // The offset that the latest change at or before `at` has left.
 spec fn offset_after(first: Offset, changes: [Change], at: Int) -> Offset {
+  claim result == first or any change in changes { change.offset == result }
   claim if every change in changes { at < change.at } { result == first }
   claim every i, change in changes {
     if change.at <= at and every later in i + 1..changes.size { at < changes[later].at } {
@@ -132,9 +133,14 @@ pub fn LocalClock.offset_at(self, at: Instant) -> Offset {
 
 // Whether the clock shows the same reading at another instant, be it earlier or later.
 pub fn LocalClock.is_repeated(self, at: Instant) -> Bool {
+  claim result == any other: Int { other != at and @reading_at(other) == @reading_at(at) }
+
   reading = at + @offset_at(at).minutes
   var offsets = @changes.map(change => change.offset)
   offsets.push(@first)
+
+  // The clock never has any other offset, so there's just one instant to try for each of these.
+  prove every instant: Int { offsets.has(offset_after(@first, @changes, instant)) }
   offsets.any(offset => {
     other = reading - offset.minutes
     other != at and @offset_at(other) == offset
