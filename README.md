@@ -111,57 +111,59 @@ day.
 
 ## What's proved and what's tested
 
-The proofs start from the options once they've been read, and from the formula for the sun's
-elevation, whatever it gives. They end at the year's list of days and events, and at the text of
-each event's time and, with `--csv`, its power. They're about runs that finish: that none crashes is
-only tested.
+The proofs cover the way from the options, once they've been read, to the year's days and events,
+and to the text of each event's time and, with `--csv`, its power. They take the formula for the sun
+on trust, and hold for any run that finishes. What they leave out is under "Only tested".
+
+Below, it's *dark* while the sun calls for lamps, and a *night* runs by the clock from noon to noon.
 
 **The clock**
 
 - The clocks take each daylight saving rule's offset on the day and at the time that it names, in
   the year and the ones before and after, and change at no other time.
-- Options that have been read are refused only if those rules are incomplete, put the clocks
-  24 hours ahead, or make two changes less than a day apart.
+- Daylight saving rules that have been read are refused just when they're incomplete, put the clocks
+  24 hours or more ahead of universal time, or make two changes less than a day apart.
 - Every date of the year is there once. Its day lasts from when the clock first reaches its midnight
   until it first reaches the next, so no minute is lost or counted twice.
 
 **The sun**
 
 - Each minute goes by the sun's elevation at the given place, in the middle of that minute.
-- It's night whenever the sun is below both thresholds, and day whenever it's above both. Between
-  them, only sinking past `--on` begins the night, and only rising to `--off` ends it.
-- The calendar is followed from three days before New Year. If the sun is between the thresholds
-  then, it starts in the state that the last crossing left, looking back up to 366 days.
+- It's dark whenever the sun is below both `--on` and `--off`, and never when it's above both.
+  Between them, it gets dark only as the sun sinks past `--on`, and light only as it rises to
+  `--off`.
+- The sun is followed from three days before the year begins. If it's between `--on` and `--off`
+  then, its last crossing in the 366 days before decides whether it's dark.
 
-**Chosen nights,** which go by the clock, where "night" above and below goes by the sun
+**Dimming**
 
-- A period is in force just when the clock is within its times, in a noon-to-noon night that its
-  clauses choose and that isn't undimmed. When clocks go back, the latest time yet shown counts.
-- A list matches just the nights that its items name, including ranges that wrap, 29 February and
-  days such as `last Sat Aug`.
-- On an undimmed night, the events give full power whenever the sun calls for lamps.
-- Dimming changes only at noon or at a period's own start or end, so the end of a week, season or
-  year never splits a night at midnight.
+- A period is in force just when the clock is within its times, on a night that its clauses choose
+  and that isn't undimmed. When clocks go back, the latest time yet shown counts.
+- A list of weekdays or dates matches just the nights that its items name, including ranges that
+  wrap, 29 February and days such as `last Sat Aug`.
+- On an undimmed night, the events give full power whenever it's dark.
+- Dimming changes only at noon or at a period's own start or end. So it carries across midnight
+  unbroken, even at the end of a week, season or year.
 
 **The events,** both of each day and of the whole year read as one list
 
-- Following them gives the lowest power of the periods in force all night, or full power if there
-  are none, and no power by day. No event lights a lamp by day.
-- Every event comes from night beginning or ending, or from a change in dimming during the night.
-  They're in order, and none is listed twice.
-- A dimming period's times are one unbroken run of clock time, even across midnight.
-- Each change in dimming during the night is listed exactly once, at the instant when the clock
-  first reaches or passes its time, however it jumps or repeats. In a minute in which night begins
-  or ends, only the sun's event is listed.
+- While it's dark, following them gives the lowest power among the periods then in force, or full
+  power if there are none. While it's light, they give no power, and none lights a lamp.
+- Every event comes from dusk, dawn or a change in dimming while it's dark. They're in order, and
+  none is listed twice.
+- Each change in dimming while it's dark is listed exactly once, at the instant when the clock first
+  reaches or passes its time, however it jumps or repeats. The exception is the minute of dusk or
+  dawn, which has at most one event, the sun's.
 - Each event changes the power from what the one before left, and each day begins at the power at
   which the last one ended.
-- A day's minutes lit are those in which its events leave the power above 0, and the days' minutes
-  add up to the year's.
+- A day's minutes lit are those in which its events leave the power above 0. Added up over the days,
+  they count each lit minute of the year once.
 
-**Printed times**
+**Times in the calendar**
 
-- In the calendar, the text for an event's time, read with its row's date and offset where it has
-  none of its own, names exactly one instant, which is the event's.
+- An event's time names exactly one instant, which is the event's. A time with no date or offset of
+  its own is read with its row's. That the offset printed beside a time is the one that the local
+  clock has then is only tested.
 
 **The `--csv` list**
 
@@ -172,16 +174,20 @@ only tested.
 
 **Only tested**
 
+- That no run crashes.
 - The sun's position, against published examples, and to 0.02 degrees against the Astronomical
   Almanac's formulas from 1800 to 2200.
-- Reading the options' text, including clauses and lists, and that the calendar is made from the
-  settings that were read. Daylight saving rules are also compared with the tz database.
+- Reading the options' text, including clauses and lists. Daylight saving rules are also compared
+  with the tz database.
+- That the calendar and the list are made from the settings that were read, and that all of their
+  days and events get printed.
 - That one year's calendar runs into the next, with rules that change the clocks around New Year.
-- The rest of the printed text: that each row has all of its events, their wording, the time in
-  "for the skipped 02:30", the other columns, the monthly tables and totals, the year's total, and
-  the heading with its lists and changes of clocks. Whole printed years, from pole to pole, are read
-  back and compared minute by minute with a plain model, which takes its clock from the tz database
-  and chooses nights in its own way, but shares the formula for the sun.
-- The rest of the `--csv` list: the header, the notes' words, that only repeated times have an
-  offset, and that the rows are made from the year's calendar and all printed. Each of those years'
-  lists is compared with its printed calendar and the tz database.
+- The rest of the calendar's text: each event's power and wording, the time in "for the skipped
+  02:30", the other columns, the monthly and yearly totals, and the heading.
+- The rest of the `--csv` list: the header, whether a note says `sun` or `dimming`, its remark on a
+  skipped time, and that only repeated times have an offset.
+
+The tests read back whole printed years, from pole to pole, and compare them minute by minute with a
+plain model. It takes its clock from the tz database and chooses nights in its own way, but shares
+the formula for the sun. Each of those years' lists is compared with its printed calendar and the tz
+database.
