@@ -50,3 +50,58 @@ The gaps that the owner has already accepted behave as NOTES.md and README.md sa
 dusk jumps from 15:25 to 12:42, a graze is worth 2h16m, rules that trade places put January on
 daylight saving, and the North Pole's 2013 can begin off after 2012 ends lit. Clauses that leave a
 period no night dim nothing, with no warning.
+
+## 2027-01-07, at cfe9ba6 (the same code, looking where the review above didn't)
+
+**No bug found.**
+
+### Tried
+
+- Real clock rules: a year for each of 212 kinds of daylight saving in the tz database, differing
+  in offsets or times of change, with a dimming event every half hour. Each `--csv` event and
+  remark, and each time and offset in the calendar, was what the database calls for.
+- The sun, against a shortened VSOP87 with nutation, parallax and the drift of universal time.
+  That's 11 places from pole to pole, at sunset and civil dusk, in five years from 1800 to 2200.
+  Beyond the rounding to a minute, no listed switch was off by more than 0.007 degrees. That's up to
+  3 seconds below latitude 55, and 17 minutes at a pole, so README.md's limits hold.
+- The tickets' promises that old output stays the same. 300 random settings gave the same calendar
+  or refusal as the build from before `--csv`. The 150 with no chosen nights also matched the build
+  from before those. Reversing and repeating the periods changed no list.
+- 180 pairs of years at latitudes 62 to 90, north and south, with thresholds up to 43 degrees apart
+  in either order. Each year began at the power at which the last one ended.
+- About 60 slips that an engineer might make, such as unquoted clauses, two periods in one `--dim`,
+  `24-26 Dec`, `except Fri`, `69,65`, `+0530` and pasted dashes. Each was refused or read as
+  written.
+- A 3 MB calendar sent to a reader that waits two minutes, a non-blocking pipe and socket, and a
+  terminal, and with the program stopped and continued. It arrived whole each time. Cut short by a
+  signal or a limit on file size, it never exited with 0.
+- Long lists. 24 periods with 275 dates each took 3 seconds, and 10,000 undimmed dates took 8.
+
+### For the owner to decide
+
+None of these breaks a documented rule, so they aren't bugs, but they could hurt. The worst is
+first. The three above still stand.
+
+1. **With `--on` above `--off`, the street is unlit for hours of a day when the sun never gets up to
+   `--on`.** On 21 December in Tromsø the sun peaks at about -3.1 degrees.
+
+       --year 2027 --latitude 69.65 --longitude 18.96 --utc-offset +01:00 --on -2 --off -6
+
+   gives `09:31 off, 13:53 on at 100%`, though the heading says that lamps go on below -2. Without
+   `--off`, that day and 33 others are `on all day`, and with it none is. This is the rule that you
+   accepted, but README.md's warning is about a jump, and speaks only of polar places. The jump
+   also reaches south of the Arctic Circle. In Trondheim (63.43, 10.39) with the same settings,
+   lamps go off at 00:34 on 23 May and at 02:27 the next day. Should the heading carry a warning?
+2. **Some real clock rules can be written only as that year's date, and the nearest weekday form is
+   silently wrong in some years.** Israel goes forward on the Friday before March's last Sunday.
+   `--dst-start 'last Fri Mar 02:00'` is right for 2027, but a command that's reused for 2028 changes
+   the clocks on 31 March and not the 24th, so a week's dusks and dawns are listed an hour early.
+   `fourth Fri` is wrong in 2024. `'24 Mar 02:00'` gives the right 2028, and the heading shows the
+   date that was used. Is a line in README.md wanted, or a form for such rules?
+3. **A period at 0% can light the lamps for a single minute before dawn.** London with
+
+       --year 2027 --latitude 51.5 --longitude -0.13 --on -4 --utc-offset +00:00
+       --dst-start 'last Sun Mar 01:00' --dst-end 'last Sun Oct 02:00' --dim 00:30-05:00=0
+
+   has `05:00 on at 100%, 05:01 off` on 2 August. That's what was asked for, but short burns wear
+   discharge lamps. Should there be a shortest time lit?
