@@ -1,4 +1,4 @@
-// The owner's examples of dimming on chosen nights, each with the lines that tell the most.
+// The owner's examples of calendars, each with the lines that tell the most.
 import server/scenarios { run_command }
 import ./main
 
@@ -102,6 +102,16 @@ test "Singapore's undimmed nights span New Year" with scenarios {
     2027-12-30 Thu  +08:00   11h30m     50%  05:00 up to 100%, 06:52 off, 19:22 on at 100%
     2027-12-31 Fri  +08:00   11h29m    100%  06:52 off, 19:23 on at 100%
     Lit in 2027: 4176h15m
+    """)
+}
+
+test "Tromsø's heading gives the elevation at which lamps go on in midwinter" with scenarios {
+  set_time_limit(120s)
+  arguments = "--year 2027 --latitude 69.65 --longitude 18.96 --on -2 --off -6 --utc-offset +01:00"
+  expect_lines(arguments, """
+    On       as the sun's center sinks below -2 degrees, or below -6 if it hasn't risen to -2
+    Off      as it rises to -6 degrees, or to -2 if it hasn't sunk below -6
+    2027-12-21 Tue  +01:00   19h38m    100%  09:31 off, 13:53 on at 100%
     """)
 }
 
