@@ -2,7 +2,7 @@ import ./daylight_saving { DaylightSaving, Rule }
 import ./dimming { Period }
 import ./lamps { Schedule }
 import ./nights { Dates }
-import ./photocell { Thresholds }
+import ./photocell { Photocell, Thresholds }
 import ./sun { Place }
 
 const winter = Offset { minutes: 60 }
@@ -106,6 +106,62 @@ test "the heading repeats the settings" {
     """
   expect heading(site, Plan {}, 2027).lines()[5] == "Dimming  none"
   expect angle(0.0, "east", "west") == "0 degrees east"
+}
+
+fn heading_at_equator(thresholds: Thresholds, plan: Plan) -> Text {
+  place = Place { latitude: 0.0, longitude: 0.0 }
+  heading(Site { place, thresholds, clock: LocalClock { first: winter } }, plan, 2027)
+}
+
+fn elevations_in(text: Str, label: Str) -> List<F64> {
+  line = text.lines().first_where(each => each.starts_with(label)) else panic("there's such a line")
+  line.words().filter_map(word => word.to_float())
+}
+
+// There are few of these, so that the sun often turns back between the thresholds or right at one.
+type Degrees = Int where -3 <= it <= 3
+
+test "someone who follows the heading's words switches just when the lamps do" (
+  on: Degrees,
+  off: Degrees,
+  begins_lit: Bool,
+  path: List<Degrees>,
+) {
+  thresholds = Thresholds { on: F64(on), off: F64(off) }
+  text = heading_at_equator(thresholds, Plan {})
+  (on_words, off_words) = (elevations_in(text, "On "), elevations_in(text, "Off "))
+
+  var is_lit = begins_lit, before: F64 = if begins_lit { -10.0 } else { 10.0 }
+  var photocell = Photocell(thresholds, before), since_switch: List<F64> = [before]
+  for degrees in path {
+    now = F64(degrees)
+    switches = if is_lit {
+      before < off_words[0] <= now
+        or (off_words is [_, other, low]
+          and before < other <= now
+          and not since_switch.any(seen => seen < low))
+    } else {
+      now < on_words[0] <= before
+        or (on_words is [_, other, high]
+          and now < other <= before
+          and not since_switch.any(seen => seen >= high))
+    }
+
+    if switches {
+      is_lit = not is_lit
+      since_switch.clear()
+    }
+
+    since_switch.push(now)
+    before = now
+    photocell.see(now)
+    expect is_lit == photocell.is_night
+  }
+}
+
+test "the heading gives second elevations only if --on is above --off" (on: Degrees, off: Degrees) {
+  text = heading_at_equator(Thresholds { on: F64(on), off: F64(off) }, Plan {})
+  expect elevations_in(text, each("On ", "Off ")).size == if on > off { 3 } else { 1 }
 }
 
 test "if any period has a clause, each has its own line in the heading" {
