@@ -27,7 +27,7 @@
 
 - There's one elevation for on and one for off, which defaults to the one for on.
 - Between two different elevations, lamps stay as the last crossing left them. If they go on at a
-  higher sun than they go off, and a polar sun turns back between the two, they switch back as it
+  higher sun than they go off, and the sun turns back between the two, they switch back as it
   recrosses the same elevation. Such settings are accepted, though dusk or dawn can then jump.
 - Thresholds that the sun stays between for over a year are accepted, and then a year may not begin
   as the last one ended. At the North Pole with `--on -23.437 --off 30`, 2012 ends lit and 2013

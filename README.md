@@ -104,10 +104,16 @@ If `--on` and `--off` differ, a graze of one can be worth hours, since it decide
 takes effect. At 61 north and 25 east with `--off -2`, 10 June 2027 is lit for 2h16m with
 `--on -6.02`, and not at all with `--on -6.03`.
 
-**With `--on` above `--off`, a polar dusk or dawn can jump by hours from one day to the next.** A
-sun that turns back between the two switches the lamps back as it recrosses the same one. With
-`--on -2 --off -6`, Longyearbyen's lamps go on at 15:25 on 11 February 2027, and at 12:42 the next
-day.
+**With `--on` above `--off`, dusk or dawn can jump by hours from one day to the next,** even south
+of the Arctic Circle. A sun that turns back between the two switches the lamps back as it recrosses
+the same one, and the heading says so. With `--on -2 --off -6`, it reads:
+
+    On       as the sun's center sinks below -2 degrees, or below -6 if it hasn't risen to -2
+    Off      as it rises to -6 degrees, or to -2 if it hasn't sunk below -6
+
+Trondheim's lamps (63.43 north, 10.39 east) then go off at 00:34 standard time on 23 May 2027, and
+at 02:27 on 24 May. Tromsø's are off from 09:31 to 13:53 on 21 December, though the sun never
+reaches -2.
 
 ## What's proved and what's tested
 

@@ -7,6 +7,7 @@ import ./lamps { Event }
 import ./local_time {
   Instant, LocalClock, Offset, date_of, format_time, minutes_shown, offset_shown, time_of,
 }
+import ./photocell { Thresholds }
 import ./timeline { Site }
 
 pub fn text(site: Site, plan: Plan, year: Year) -> Text {
@@ -30,8 +31,7 @@ fn heading(site: Site, plan: Plan, year: Year) -> Text {
     Streetlight calendar for {year}
 
     Place    {angle(latitude, "north", "south")}, {angle(longitude, "east", "west")}
-    On       as the sun's center sinks below {site.thresholds.on} degrees
-    Off      as it rises to {site.thresholds.off} degrees
+    {threshold_lines(site.thresholds)}
     {dimming_lines(plan)}
     Clocks   {clock_changes(site.clock, year).join("\n         ")}
 
@@ -39,6 +39,18 @@ fn heading(site: Site, plan: Plan, year: Year) -> Text {
     about 0.01 degrees: seconds in most places, but many minutes where it grazes a threshold.
 
     """
+}
+
+// With `on` above `off`, a sun that turns back between them switches back at the same threshold.
+fn threshold_lines(thresholds: Thresholds) -> Text {
+  (on, off) = (thresholds.on, thresholds.off)
+  var dusk = "as the sun's center sinks below {on} degrees", dawn = "as it rises to {off} degrees"
+  if on > off {
+    dusk.add(", or below {off} if it hasn't risen to {on}")
+    dawn.add(", or to {on} if it hasn't sunk below {off}")
+  }
+
+  "On       {dusk}\nOff      {dawn}"
 }
 
 fn dimming_lines(plan: Plan) -> Text {

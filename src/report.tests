@@ -2,7 +2,7 @@ import ./daylight_saving { DaylightSaving, Rule }
 import ./dimming { Period }
 import ./lamps { Schedule }
 import ./nights { Dates }
-import ./photocell { Photocell, Thresholds }
+import ./photocell { Photocell }
 import ./sun { Place }
 
 const winter = Offset { minutes: 60 }
