@@ -1,11 +1,16 @@
 import server/scenarios { CommandResult, run_command }
 import ./main
 
-fn list_for(arguments: Str) -> Text {
+fn warning(date: Str) -> Text {
+  "lamps: warning: a time on {date} repeats or goes back, so keep every row in the order listed\n"
+}
+
+// The run succeeds, and warns of just these dates.
+fn list_for(arguments: Str, warned: [Str] = []) -> Text {
   var list = ""
   scenarios.run(main.main, autostart: false, () => {
     ran = run_command("{arguments} --csv")
-    expect ran.exit_code == 0 and ran.stderr == ""
+    expect ran.exit_code == 0 and ran.stderr == warned.map(date => warning(date)).join("")
     list = ran.stdout
   })
 
@@ -66,7 +71,8 @@ test "Singapore's start row comes before an event in the year's first minute" wi
   set_time_limit(120s)
   list = list_for(
     "--year 2028 --latitude 1.35 --longitude 103.82 --on -4 --off -4 --utc-offset +08:00"
-      + " --dim '00:00-05:00=0 on Fri'"
+      + " --dim '00:00-05:00=0 on Fri'",
+    warned: ["2028-01-01"],
   )
 
   expect list.lines().size == 840
@@ -92,6 +98,58 @@ test "a day with no event has no row, and a year with none still starts" with sc
   expect list_for("--year 2027 --longitude 0 {arguments}") == "date,time,power,note\n{expected}"
 }
 
+test "Troll's list has a warning, since a time goes back" with scenarios {
+  set_time_limit(120s)
+  list = list_for(
+    "--year 2027 --latitude -72.01 --longitude 2.53 --on -2 --off -2 --utc-offset +00:00"
+      + " --dst-start 'last Sun Mar 01:00' --dst-end 'last Sun Oct 03:00' --dst-shift 120"
+      + " --dim 02:30-05:00=50",
+    warned: ["2027-10-31"],
+  )
+
+  expect list.lines().size == 895
+  expect rows_on(list, ["2027-10-31"]) == """
+    2027-10-31,02:30,50,dimming (UTC+02:00)
+    2027-10-31,01:25,0,sun (UTC+00:00)
+    2027-10-31,21:50,100,sun
+    """
+}
+
+test "Tromsø's list has a warning if a whole period is skipped, since a time repeats"
+    with scenarios {
+  set_time_limit(120s)
+  list = list_for(
+    "--year 2027 --latitude 69.65 --longitude 18.96 --on -2 --off -1 --utc-offset +01:00"
+      + " --dst-start 'last Sun Mar 02:00' --dst-end 'last Sun Oct 03:00' --dst-shift 60"
+      + " --dim 02:10-02:40=0",
+    warned: ["2027-03-28"],
+  )
+
+  expect list.lines().size == 1034
+  expect rows_on(list, ["2027-03-28"]) == """
+    2027-03-28,03:00,0,dimming (for the skipped 02:10)
+    2027-03-28,03:00,100,dimming (for the skipped 02:40)
+    2027-03-28,06:07,0,sun
+    2027-03-28,19:46,100,sun
+    """
+}
+
+test "London's list has no warning for a skipped or repeated time that leaves it in order"
+    with scenarios {
+  set_time_limit(120s)
+  list = list_for(
+    "--year 2027 --latitude 51.5 --longitude -0.13 --on -4 --off -4 --utc-offset +00:00"
+      + " --dst-start 'last Sun Mar 01:00' --dst-end 'last Sun Oct 02:00' --dst-shift 60"
+      + " --dim 01:30-05:00=0"
+  )
+
+  expect list.lines().size == 1286
+  expect rows_on(list, ["2027-03-28,02", "2027-10-31,01"]) == """
+    2027-03-28,02:00,0,dimming (for the skipped 01:30)
+    2027-10-31,01:30,0,dimming (UTC+01:00)
+    """
+}
+
 // It's always night here, so that only the clock matters.
 const cave = "--year 2027 --latitude 50 --longitude 0 --on 90 --utc-offset +00:00"
 
@@ -113,7 +171,10 @@ test "a repeated time has its offset as a remark, and the minutes on either side
 
 test "a year whose midnight is skipped starts at the jump, with each skipped event" with scenarios {
   set_time_limit(120s)
-  list = list_for("{cave} --dst-start '31 Dec 23:30' --dst-end '1 Jun 02:00' --dim 23:45-00:15=0")
+  list = list_for(
+    "{cave} --dst-start '31 Dec 23:30' --dst-end '1 Jun 02:00' --dim 23:45-00:15=0",
+    warned: ["2027-01-01"],
+  )
   expect rows_on(list, ["2026-12-31", "2027-01-01", "2027-12-31", "2028-01-01"]) == """
     2027-01-01,00:30,100,start
     2027-01-01,00:30,0,dimming (for the skipped 23:45)
