@@ -264,6 +264,20 @@ fn check_list(town: Town, calendar: Str, list: Str) {
   expect list == expected.join("\n") + "\n"
 }
 
+// Goes by nothing but the printed list, and compares its dates and times as text.
+fn check_warnings(list: Str, warnings: Str) {
+  stamps = list.lines()[1..].map(row => "{row[..16]}")
+  expect warnings.is_empty() == (stamps == Set.of(stamps).keys().sorted())
+
+  var dates = Set<Text>()
+  for i in 1..stamps.size {
+    if stamps[i] <= stamps[i - 1] { dates.add(stamps[i][..10]) }
+  }
+
+  advice = "repeats or goes back, so keep every row in the order listed"
+  expect warnings == dates.map(date => "lamps: warning: a time on {date} {advice}\n").join("")
+}
+
 fn check(town: Town) {
   arguments = "--year {town.year} --latitude {town.latitude} --longitude {town.longitude}"
     + " --on {town.on} --off {town.off} {town.clock}"
@@ -275,8 +289,9 @@ fn check(town: Town) {
     check_calendar(town, ran.stdout)
 
     listed = run_command("{arguments} --csv")
-    expect listed.exit_code == 0 and listed.stderr == ""
+    expect listed.exit_code == 0
     check_list(town, ran.stdout, listed.stdout)
+    check_warnings(listed.stdout, listed.stderr)
   })
 }
 
@@ -408,5 +423,27 @@ test "chosen nights in Santiago, where Saturday's has a change of clocks at midn
       Dim("23:30", "00:30", 70, [("on", "Sat")]),
       Dim("00:15", "04:00", 40, [("on", "Sun-Fri")]),
     ],
+  })
+}
+
+test "a list has a warning just when sorting or merging would change it, however clocks change"
+    with scenarios {
+  set_time_limit(120s)
+  (start, end) = each(
+    ("1 Apr 22:00", "1 Oct 10:00"),
+    ("1 Apr 05:00", "1 Oct 00:30"),
+    ("1 Jun 12:00", "1 Jan 00:30"),
+    ("31 Dec 23:30", "1 Jun 19:00"),
+  )
+
+  periods = each("", "--dim 00:00-00:10=0 --dim 23:45-04:00=50")
+  scenarios.run(main.main, autostart: false, () => {
+    ran = run_command(
+      "--year 2027 --latitude 0 --longitude 0 --on -4 --utc-offset +00:00 --csv {periods}"
+        + " --dst-start '{start}' --dst-end '{end}' --dst-shift {each(60, 900)}"
+    )
+
+    expect ran.exit_code == 0
+    check_warnings(ran.stdout, ran.stderr)
   })
 }
