@@ -2,10 +2,7 @@
 
 ## Open questions about the spec
 
-- `--csv` has plain times, but when clocks go back a plain time can name two instants, which rule 6
-  forbids. So the time stays plain, and just those rows get their offset as a remark, as in
-  `dimming (UTC+01:00)`. A controller that's given only the date and time still can't tell the two
-  apart. Is the remark enough, or should the offset have a column?
+None.
 
 ## Rules that must always hold
 
@@ -22,6 +19,8 @@
    change.
 10. The `--csv` list has the calendar's events, each once and in the order in which they happen, and
     no others.
+11. A list with no warning has its rows in strictly rising order of date and time, so I can sort it
+    safely. A list that's in that order has no warning.
 
 ## Other rules
 
@@ -37,12 +36,16 @@
   skipped gap between two periods at 0% is likewise listed as on and then off in the same minute.
 - A day begins when the clock first reaches or passes its midnight. If clocks then go back across
   midnight, the repeated time belongs to the new day, and an event in it is printed with its date.
+- In the `--csv` list, a time that the clock shows twice gets its offset as a remark. That's enough
+  for rule 6, so the offset has no column.
+- A list's warnings come after it, even if it couldn't all be written.
 - The year begins as 1 January does, so the list's `start` row is later than 00:00 if clocks skip
   that midnight. If they go back across it, a row dated 31 December may follow the `start` row.
 - A night likewise begins when the clock first reaches or passes its noon. If clocks then go back
   across noon, the repeated time belongs to the new night.
 - Only changes of power are listed. So a dimming period's start or end isn't, if it's by day or
   under a deeper period. If the sun switches the lamps in the same minute, only that is listed.
+- There's no shortest time lit, so `05:00 on at 100%, 05:01 off` is listed as it is.
 - The year begins in the state that the sun left, looking back up to a year. If the sun was between
   the thresholds all that time, lamps are on if it's below the one for on.
 - A dimming period can't start at 24:00, or start and end at the same time. All day is 00:00-24:00.

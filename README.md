@@ -89,8 +89,16 @@ then a row for each of the calendar's events. Some of Tromsø's:
 at such a time has its offset from universal time as a remark. Above, `(UTC+02:00)` is the first
 02:30, and `(UTC+01:00)` would be the second.
 
-Rows are in the order in which they happen, so don't sort them by time. It can go back with the
-clocks, and where rows share a minute, the last one's power holds.
+Rows are in the order in which they happen. So the time can go back with the clocks, and where rows
+share a minute, the last one's power holds. **Sorting or merging such a list can burn lamps all day
+or leave a street dark.** If a row's date and time aren't later than those of the row before, there's
+a warning on standard error, with that row's date:
+
+    lamps: warning: a time on 2027-10-31 repeats or goes back, so keep every row in the order listed
+
+Each such date gets one line, in the order in which they first come up, and the exit code is still 0.
+The `start` row counts too, so an event in the year's first minute brings a warning. A list with no
+warning is in strictly rising order of date and time, and is safe to sort. A calendar has no warning.
 
 ## Limits of the sun's position
 

@@ -4,13 +4,32 @@ import ./calendar { Day, Year }
 import ./dimming { Plan, Power }
 import ./lamps { Event }
 import ./local_time {
-  Instant, LocalClock, date_of, format_time, minutes_shown, offset_shown, time_of,
+  Instant, LocalClock, Reading, date_of, format_time, minutes_shown, offset_shown, time_of,
 }
 import ./report { skipped_remark }
 import ./timeline { Site }
 
-pub fn text(site: Site, plan: Plan, year: Year) -> Text {
-  "date,time,power,note\n{rows(site.clock, calendar.year(site, plan, year)).join("\n")}\n"
+// The list is only safe to sort or merge if it has no `dates_out_of_order`.
+pub data EventList { text: Text, dates_out_of_order: List<time.Date> }
+
+// `reading` is the date and time that the line begins with.
+type Row { line: Text, reading: Reading }
+
+pub fn of(site: Site, plan: Plan, year: Year) -> EventList {
+  all_rows = rows(site.clock, calendar.year(site, plan, year))
+  var text = "date,time,power,note\n"
+  for each in all_rows { text.add("{each.line}\n") }
+  EventList { text, dates_out_of_order: dates_out_of_order(all_rows) }
+}
+
+// The dates of the rows that aren't later than the row before, each once and as they first come up.
+fn dates_out_of_order(list: [Row]) -> List<time.Date> {
+  var dates = List<time.Date>()
+  for i in 1..list.size {
+    if list[i].reading <= list[i - 1].reading { dates.push_unique(date_of(list[i].reading)) }
+  }
+
+  dates
 }
 
 // The offset that someone would read from a last remark such as (UTC+01:00).
@@ -39,21 +58,23 @@ spec fn tells(line: [u8], clock: LocalClock, at: Int, power: Power) -> Bool {
     and line[16..].starts_with(",{power},".bytes)
 }
 
-fn rows(clock: LocalClock, days: [Day]) -> List<Text> {
+fn rows(clock: LocalClock, days: [Day]) -> List<Row> {
   require days.size > 0
 
   // After the start come the calendar's events, each once and in its order, and no others.
   spec listed = days.flat_map(day => day.schedule.events)
   claim result.size == 1 + listed.size
-  claim tells(result[0].bytes, clock, days[0].start, days[0].schedule.opening_power)
-  claim every i, event in listed { tells(result[i + 1].bytes, clock, event.at, event.after) }
-
-  var lines: List<Text> = [row(clock, days[0].start, days[0].schedule.opening_power, "start")]
-  for event in days.flat_map(day => day.schedule.events) {
-    lines.push(row(clock, event.at, event.after, cause(event)))
+  claim tells(result[0].line.bytes, clock, days[0].start, days[0].schedule.opening_power)
+  claim every i, event in listed {
+    tells(result[i + 1].line.bytes, clock, event.at, event.after)
   }
 
-  lines
+  var list: List<Row> = [row(clock, days[0].start, days[0].schedule.opening_power, "start")]
+  for event in days.flat_map(day => day.schedule.events) {
+    list.push(row(clock, event.at, event.after, cause(event)))
+  }
+
+  list
 }
 
 fn cause(event: Event) -> Text {
@@ -61,12 +82,13 @@ fn cause(event: Event) -> Text {
 }
 
 // Times are plain, so one that the clock shows twice needs a remark to name just one instant.
-fn row(clock: LocalClock, at: Instant, power: Power, note: Str) -> Text {
+fn row(clock: LocalClock, at: Instant, power: Power, note: Str) -> Row {
   proved require not note.bytes.has('U')  // So it can't be taken for a remark with an offset.
-  claim tells(result.bytes, clock, at, power)
+  claim tells(result.line.bytes, clock, at, power)
 
   offset = clock.offset_at(at)
   reading = at + offset.minutes
   remark = if clock.is_repeated(at) { " (UTC{offset})" } else { "" }
-  "{date_of(reading)},{format_time(time_of(reading))},{power},{note}{remark}"
+  line = "{date_of(reading)},{format_time(time_of(reading))},{power},{note}{remark}"
+  Row { line, reading }
 }

@@ -158,7 +158,8 @@ test "a repeated time has its offset as a remark, and the minutes on either side
   set_time_limit(120s)
   list = list_for(
     "{cave} --dst-start '1 Apr 01:00' --dst-end '1 Oct 02:00'"
-      + " --dim 00:59-02:00=50 --dim 01:00-01:59=0"
+      + " --dim 00:59-02:00=50 --dim 01:00-01:59=0",
+    warned: ["2027-04-01"],
   )
 
   expect rows_on(list, ["2027-10-01"]) == """
@@ -195,6 +196,19 @@ test "a time that's repeated across New Year has its remark at both ends of the 
     2027-12-31,05:00,100,dimming
     2027-12-31,23:45,50,dimming (UTC+01:00)
     """
+}
+
+test "warnings are in the order in which their dates come up, even if that's backward"
+    with scenarios {
+  set_time_limit(120s)
+  list = list_for(
+    "--year 2027 --latitude 0 --longitude -90 --on -4 --utc-offset +00:00 --dim 00:00-00:10=0"
+      + " --dst-start '1 Jun 12:00' --dst-end '1 Jan 00:30' --dst-shift 900",
+    warned: ["2027-01-01", "2026-12-31"],
+  )
+
+  expect list.lines()[1..5].map(line => "{line[..16]}")
+    == ["2027-01-01,00:00", "2027-01-01,00:00", "2027-01-01,00:10", "2026-12-31,11:46"]
 }
 
 test "a refusal prints no header" with scenarios {

@@ -31,6 +31,10 @@ type Shift = Int where 0 < it < minutes_per_day, "has to be from 1 to 1439"
 // --csv prints the columns date,time,power,note: a row for the start of the year, and then one for
 // each event. The power is a percentage, and the note is start, sun or dimming. Times are what the
 // clock shows. If it shows one twice, the note adds the offset, as in 'dimming (UTC+01:00)'.
+//
+// Rows are in the order in which they happen. If a row's date and time aren't later than those of
+// the row before, a warning on standard error gives its date, and the exit code is still 0. Don't
+// sort that list or merge its rows. A list with no warning is safe to sort.
 data Options {
   year: Year,             // from 1800 to 2200
   latitude: Latitude,     // negative for south
@@ -117,12 +121,22 @@ fn main() -> u8 {
 
   site = options.site() catch e { return cli.report(e) }
   plan = Plan { periods: options.dim, undimmed: options.undimmed }
-  output = if options.csv {
-    event_list.text(site, plan, options.year)
-  } else {
-    report.text(site, plan, options.year)
+  if not options.csv { return print(report.text(site, plan, options.year)) }
+
+  // The warnings come last, so that they don't scroll away, and even if only some rows got out.
+  list = event_list.of(site, plan, options.year)
+  exit_code = print(list.text)
+  for date in list.dates_out_of_order {
+    io.print_error(
+      "lamps: warning: a time on {date} repeats or goes back, so keep every row in the order listed"
+    )
   }
 
+  exit_code
+}
+
+// Returns the exit code.
+fn print(output: Str) -> u8 {
   io.write_stdout(output) catch e {
     return io.report(3, "lamps: the calendar is incomplete: {e}")
   }

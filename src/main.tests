@@ -157,7 +157,7 @@ test "the help explains the clauses, and whose the small hours are" with scenari
 test "the help explains --csv" with scenarios {
   scenarios.run(main, autostart: false, () => {
     help = run_command("--help").stdout
-    for words in ["  --csv  ", "date,time,power,note", "dimming (UTC+01:00)"] {
+    for words in ["  --csv  ", "date,time,power,note", "dimming (UTC+01:00)", "a warning"] {
       expect help.contains(words)
     }
   })

@@ -44,11 +44,15 @@ expect_line 'Lit in 2200: 8760h00m'
 # The longest list: the header, the start and an event for every minute. Clocks move as far as they
 # can, so nearly a day is skipped, and later repeated.
 "$PROGRAM" --year 2200 --latitude 90 --longitude 180 --on 90 --off -90 --utc-offset -23:59 \
-  --dst-start '1 Apr 00:00' --dst-end '1 Oct 23:59' --dst-shift 1439 $periods --csv > out
+  --dst-start '1 Apr 00:00' --dst-end '1 Oct 23:59' --dst-shift 1439 $periods --csv > out 2> warnings
 expect_line 'date,time,power,note'
 expect_rows 525601 ''
 expect_rows 1439 ',dimming (for the skipped ..:..)$'
 expect_rows 1439 ',dimming (UTC+00:00)$'
+
+# The first event shares the start's minute, and the skipped ones share the jump's.
+printf 'lamps: warning: a time on %s repeats or goes back, so keep every row in the order listed\n' \
+  2200-01-01 2200-04-01 | cmp - warnings
 
 # A period of its own for every night, which switches off for two hours across midnight.
 set --
@@ -72,4 +76,9 @@ if [ -w /dev/full ]; then
     [ "$code" = 3 ] || { echo "expected exit code 3, but got $code"; exit 1; }
     grep -q 'the calendar is incomplete' out
   done
+
+  # Some of the rows may have got out, so their warning isn't lost with the rest.
+  "$PROGRAM" --year 1800 --latitude 0 --longitude 0 --on 0 --utc-offset +00:00 --csv \
+    --dim 00:00-05:00=50 > /dev/full 2> out || true
+  grep -q 'warning: a time on 1800-01-01' out
 fi
