@@ -24,6 +24,7 @@ test "London switches off later at weekends, and stays bright on holidays" with 
              00:30-05:00=0% on Sun-Thu except 2 May
              01:30-05:00=0% on Fri,Sat
     Undimmed 24 Dec,31 Dec,last Sat Aug
+    Nights   run from 12:00 on the day named until 12:00 the next day
     2027-01-01 Fri  +00:00   15h22m    100%  07:49 off, 16:27 on at 100%, 22:00 down to 50%
     2027-01-02 Sat  +00:00   11h51m     50%  01:30 off, 05:00 on at 50%, 06:00 up to 100%, 07:49 off, 16:28 on at 100%, 22:00 down to 50%
     2027-01-04 Mon  +00:00   10h49m     50%  00:30 off, 05:00 on at 50%, 06:00 up to 100%, 07:49 off, 16:30 on at 100%, 22:00 down to 50%
@@ -47,6 +48,7 @@ test "Longyearbyen changes power at noon, and has no 29 February" with scenarios
              23:00-05:00=40% in 1 Dec-29 Feb
              01:00-03:00=0% in 29 Feb-5 Mar
     Undimmed 24 Dec
+    Nights   run from 12:00 on the day named until 12:00 the next day
     2027-01-01 Fri  +01:00   24h00m     40%  on all day, 05:00 up to 100%, 12:00 down to 70%, 23:00 down to 40%
     2027-01-02 Sat  +01:00   24h00m     40%  on all day, 05:00 up to 70%, 12:00 up to 100%, 23:00 down to 40%
     2027-03-01 Mon  +01:00   14h17m     40%  05:00 up to 100%, 07:20 off, 17:03 on at 100%
@@ -64,6 +66,7 @@ test "Nuuk's Saturday night is dimmed though its start is skipped into Sunday" w
     + " --dim '23:30-04:00=50 on Sat'"
   expect_lines(arguments, """
     Dimming  23:30-04:00=50% on Sat
+    Nights   run from 12:00 on the day named until 12:00 the next day
     2027-03-27 Sat  -02:00    9h01m    100%  06:34 off, 20:33 on at 100%
     2027-03-28 Sun  changes   9h54m    100%  00:00-01:00 down to 50% (for the skipped 23:30), 04:00-01:00 up to 100%, 07:30-01:00 off, 21:36-01:00 on at 100%
     2027-10-30 Sat  changes  15h42m    100%  09:31-01:00 off, 18:49-01:00 on at 100%, 23:30-01:00 down to 50%
@@ -82,6 +85,7 @@ test "Brisbane's clauses are respelled, and match 29 February" with scenarios {
   expect_lines(arguments, """
     Dimming  23:00-05:00=60% on Fri-Mon,Wed-Wed in 1 Dec-29 Feb except first Sat Jan
              00:00-02:00=30% in 29 Feb
+    Nights   run from 12:00 on the day named until 12:00 the next day
     2028-01-01 Sat  +10:00    9h36m     60%  04:39 off, 19:03 on at 100%
     2028-01-02 Sun  +10:00    9h37m    100%  04:40 off, 19:03 on at 100%, 23:00 down to 60%
     2028-02-29 Tue  +10:00   10h51m     60%  05:00 up to 100%, 05:26 off, 18:35 on at 100%
@@ -97,6 +101,7 @@ test "Singapore's undimmed nights span New Year" with scenarios {
   expect_lines(arguments, """
     Dimming  23:00-05:00=50%, 01:00-04:00=50%
     Undimmed 30 Dec-1 Jan
+    Nights   run from 12:00 on the day named until 12:00 the next day
     2027-01-01 Fri  +08:00   11h30m    100%  06:53 off, 19:23 on at 100%
     2027-01-02 Sat  +08:00   11h29m    100%  06:53 off, 19:24 on at 100%, 23:00 down to 50%
     2027-12-30 Thu  +08:00   11h30m     50%  05:00 up to 100%, 06:52 off, 19:22 on at 100%
@@ -112,6 +117,20 @@ test "Tromsø's heading gives the elevation at which lamps go on in midwinter" w
     On       as the sun's center sinks below -2 degrees, or below -6 if it hasn't risen to -2
     Off      as it rises to -6 degrees, or to -2 if it hasn't sunk below -6
     2027-12-21 Tue  +01:00   19h38m    100%  09:31 off, 13:53 on at 100%
+    """)
+}
+
+test "Tromsø's heading says why an undimmed 1 January is dark at 00:30" with scenarios {
+  set_time_limit(120s)
+  arguments = "--year 2027 --latitude 69.65 --longitude 18.96 --on -2 --off -2 --utc-offset +01:00"
+    + " --dim 00:30-05:00=0 --undimmed '1 Jan'"
+  expect_lines(arguments, """
+    Undimmed 1 Jan
+    Nights   run from 12:00 on the day named until 12:00 the next day
+    Clocks   UTC+01:00 all year
+    2027-01-01 Fri  +01:00   19h30m    100%  00:30 off, 05:00 on at 100%
+    2027-01-02 Sat  +01:00   24h00m    100%  on all day
+    Lit in 2027: 2872h11m
     """)
 }
 
