@@ -1,3 +1,4 @@
+import ./date_names
 import ./daylight_saving { DaylightSaving, Rule }
 import ./dimming { Period }
 import ./lamps { Schedule }
@@ -176,6 +177,27 @@ test "the heading has all the undimmed dates as one list, even with no dimming" 
   undimmed =
     ["31 Dec, 24 Dec", "31 Dec"].map(text => Dates.read(text) else panic("those are dates"))
   expect dimming_lines(Plan { undimmed }) == "Dimming  none\nUndimmed 31 Dec,24 Dec,31 Dec"
+}
+
+test "the heading says how nights run just when it names a day" (plan: Plan) {
+  lines = heading_at_equator(Thresholds { on: -4.0, off: -4.0 }, plan).lines()
+  clocks = lines.find_where(line => line.starts_with("Clocks")) else panic("there's such a line")
+  names_a_day = lines[..clocks].any(line => {
+    line.split_in(ascii_set(" ,-")).any(word => {
+      date_names.parse_weekday(word) is not none or date_names.parse_month(word) is not none
+    })
+  })
+
+  expect lines.count(line => line.starts_with("Nights")) == if names_a_day { 1 } else { 0 }
+  if not names_a_day { return }
+
+  // The line is just above the clocks, and its times are those at which a night begins and ends.
+  [from, until] = lines[clocks - 1].words().filter_map(word => local_time.parse_time(word))
+    else panic("it has two times")
+  (first, last) = (local_time.midnight(date) + from, local_time.midnight(date) + 1440 + until - 1)
+  expect nights.night_of(first - 1) < date
+  expect nights.night_of(first) == date == nights.night_of(last)
+  expect nights.night_of(last + 1) > date
 }
 
 test "a change of clocks across New Year is in the heading of both years" {
