@@ -43,7 +43,8 @@ The exit code is 2 for a mistake in the options, and 3 if the calendar couldn't 
 
 A night runs by the clock from 12:00 on its date until 12:00 the next day, so **the small hours
 belong to the night before.** Saturday's 01:00 is in Friday's night, and 1 January begins in the
-night of 31 December.
+night of 31 December. If any period has a clause, or there's an `--undimmed`, the calendar's heading
+says how nights run.
 
 A period may be followed by `on WEEKDAYS`, `in DATES` and `except DATES`, each at most once and in
 that order. It's in force only during nights that match its `on` and its `in`, where given, and

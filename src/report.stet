@@ -57,9 +57,17 @@ fn dimming_lines(plan: Plan) -> Text {
   has_clauses = plan.periods.any(period => not period.clauses.is_empty())
   periods =
     plan.periods.map(period => "{period}").join(if has_clauses { "\n         " } else { ", " })
-  dimming = "Dimming  {if periods.is_empty() { "none" } else { periods }}"
-  if plan.undimmed.is_empty() { return dimming }
-  "{dimming}\nUndimmed {plan.undimmed.map(dates => "{dates}").join(",")}"
+  var lines = "Dimming  {if periods.is_empty() { "none" } else { periods }}"
+  has_undimmed = not plan.undimmed.is_empty()
+  if has_undimmed {
+    lines.add("\nUndimmed {plan.undimmed.map(dates => "{dates}").join(",")}")
+  }
+
+  if has_clauses or has_undimmed {
+    lines.add("\nNights   run from 12:00 on the day named until 12:00 the next day")
+  }
+
+  lines
 }
 
 fn angle(degrees: F64, positive: Str, negative: Str) -> Text {

@@ -165,18 +165,21 @@ test "the heading gives second elevations only if --on is above --off" (on: Degr
   expect elevations_in(text, each("On ", "Off ")).size == if on > off { 3 } else { 1 }
 }
 
+const nights_line = "Nights   run from 12:00 on the day named until 12:00 the next day"
+
 test "if any period has a clause, each has its own line in the heading" {
   clause = each("on Fri", "in 1 May", "except 1 May")
   texts: List<Text> = ["23:00-05:00=50", "1:00-2:00=0 {clause}"]
   periods = texts.map(text => Period.read(text) else panic("that's a period"))
   expect dimming_lines(Plan { periods })
-    == "Dimming  23:00-05:00=50%\n         01:00-02:00=0% {clause}"
+    == "Dimming  23:00-05:00=50%\n         01:00-02:00=0% {clause}\n{nights_line}"
 }
 
 test "the heading has all the undimmed dates as one list, even with no dimming" {
   undimmed =
     ["31 Dec, 24 Dec", "31 Dec"].map(text => Dates.read(text) else panic("those are dates"))
-  expect dimming_lines(Plan { undimmed }) == "Dimming  none\nUndimmed 31 Dec,24 Dec,31 Dec"
+  expect dimming_lines(Plan { undimmed })
+    == "Dimming  none\nUndimmed 31 Dec,24 Dec,31 Dec\n{nights_line}"
 }
 
 test "the heading says how nights run just when it names a day" (plan: Plan) {
