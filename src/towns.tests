@@ -134,17 +134,24 @@ test "Tromsø's heading says why an undimmed 1 January is dark at 00:30" with sc
     """)
 }
 
-test "a mistake in a list or a clause is refused, in words that name the option" with scenarios {
-  (option, value) = each(
-    ("--undimmed", "31 Apr"),
-    ("--dim", "23:00-05:00=50 in 1 Oct-31 Mar on Fri"),
-    ("--dim", "23:00-05:00=50 in 1 Oct-last Sun Mar"),
+test "a mistake in a list or a clause is refused, in words that quote the value" with scenarios {
+  (before, option, value, after) = each(
+    ("", "--undimmed", "31 Apr", ""),
+    ("", "--dim", "23:00-05:00=50 in 1 Oct-31 Mar on Fri", ""),
+    ("", "--dim", "23:00-05:00=50 in 1 Oct-last Sun Mar", ""),
+    (
+      "--dim 22:00-06:00=70",
+      "--dim",
+      "23:00-05:00=50 in 1 Mar,31 Apr",
+      "--dim '01:00-04:00=0 on Fry'",
+    ),
+    ("--undimmed '24 Dec'", "--undimmed", "26 Dec,1 Jna", ""),
   )
 
   scenarios.run(main.main, autostart: false, () => {
     site = "--year 2027 --latitude 51.5 --longitude -0.13 --on -4 --off -4 --utc-offset +00:00"
-    ran = run_command("{site} {option} '{value}'")
+    ran = run_command("{site} {before} {option} '{value}' {after}")
     expect ran.exit_code == 2 and ran.stdout == ""
-    expect ran.stderr.starts_with("lamps: {option} has to be ")
+    expect ran.stderr.starts_with("lamps: {option} '{value}' has to be ")
   })
 }
