@@ -1,4 +1,5 @@
 // These tests run the real main on a simulated machine.
+import shlex
 import server/scenarios { CommandResult, run_command }
 
 fn expect_refusal(arguments: Str, message: Str) {
@@ -143,6 +144,62 @@ test "clauses are refused with the limit that they break" {
   )
 
   expect_limits("--dim", "23:00-05:00=50 {clauses}", [(words, false)])
+}
+
+// Something that may be typed in a value, and how a refusal shows it.
+table Piece  | typed: Str       | shown: Str {
+  period     | "23:00-05:00=50" | "23:00-05:00=50"
+  date       | "24 Dec"         | "24 Dec"
+  space      | " "              | " "
+  marks      | "'\"\\=ø"        | "'\"\\=ø"
+  own_name   | "x--dim="        | "x--dim="
+  line_break | "?\r\n"          | "?\\x0d\\x0a"
+  color      | "\u{1b}[31m"     | "\\x1b[31m"
+  not_utf8   | "\u{10feff}"     | "\\x\{ff}"
+}
+
+// One use of --dim or --undimmed. With no `mistake`, its value is a good one.
+data Given { is_dim: Bool, is_joined: Bool, mistake: List<Piece>? }
+
+fn Given.option(self) -> Str {
+  if @is_dim { "--dim" } else { "--undimmed" }
+}
+
+fn Given.arguments(self) -> List<Text> {
+  value: Text = match @mistake {
+    some(pieces) => pieces.map(piece => "{piece.typed}").join("") + "!"
+    none => if @is_dim { "23:00-05:00=50" } else { "24 Dec" }
+  }
+
+  if @is_joined { ["{@option()}={value}"] } else { ["{@option()}", value] }
+}
+
+test "a refusal quotes the first wrong value of either option, whole and on one line" (
+  given: List<Given>,
+) with scenarios {
+  first = given.first_where(each => each.mistake is not none) else return
+  shown = (first.mistake else []).map(piece => "{piece.shown}").join("")
+  advice = if first.is_dim { Period.misfit } else { Dates.misfit }
+  words = given.flat_map(each => each.arguments())
+  scenarios.run(main, autostart: false, () => {
+    site = "--year 2027 --latitude 50 --longitude 15 --on -4 --utc-offset +01:00"
+    expect_refusal(
+      "{site} {shlex.join(words.map(word => word[..]))}",
+      "{first.option()} '{shown}!' {advice}",
+    )
+  })
+}
+
+test "a refusal escapes every control character" with scenarios {
+  scenarios.run(main, autostart: false, () => {
+    site = "--year 2027 --latitude 50 --longitude 15 --on -4 --utc-offset +01:00"
+    for code in 1..0xa0 {
+      if 0x20 <= code < 0x7f { continue }
+      typed = "{Char(u8(code))}"
+      shown = typed.bytes.map(byte => "\\x{Int(byte).hex(2)}").join("")
+      expect_refusal("{site} --undimmed '{typed}'", "--undimmed '{shown}' {Dates.misfit}")
+    }
+  })
 }
 
 test "the help explains the clauses, and whose the small hours are" with scenarios {

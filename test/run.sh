@@ -67,6 +67,17 @@ expect_rows 364 '23:00 off'
 expect_rows 364 '01:00 on at 100%'
 expect_line 'Lit in 1800: 8032h00m'
 
+# A refused value is quoted whole, even if it's about as long as an argument can be.
+dates=$(awk 'BEGIN { for (i = 0; i < 18000; i++) printf "24 Dec," }')
+code=0
+"$PROGRAM" --year 2027 --latitude 0 --longitude 0 --on 0 --utc-offset +00:00 \
+  --undimmed "$dates$(printf '\377')" > out 2> refusal || code=$?
+[ "$code" = 2 ] && [ ! -s out ] && [ "$(wc -l < refusal)" -eq 1 ] || { echo 'not refused'; exit 1; }
+case $(cat refusal) in
+  "lamps: --undimmed '$dates\\x{ff}' has to be real dates "*' (see --help)') ;;
+  *) echo 'the long value is not quoted whole'; exit 1 ;;
+esac
+
 # Lost output is reported.
 if [ -w /dev/full ]; then
   for layout in '' --csv; do
