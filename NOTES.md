@@ -60,4 +60,6 @@ None.
 - As in a daylight saving rule, a day may have leading zeros, and any run of white space may stand
   between words or around a list. A period can't begin with a space, or end with one if it has no
   clause.
+- If another option's value is wrong too, that's reported ahead of a wrong `--dim` or `--undimmed`,
+  wherever it stands. A quoted value's own quotes and backslashes aren't escaped.
 - Only `--dim` and `--undimmed` may be given more than once.

@@ -37,7 +37,10 @@ It has a table for each month, and the hours lit for each day, month and year. S
 When clocks change, a dimming event happens as soon as the clock has reached or passed its time: on
 the first pass through a repeated hour, or at the jump over a skipped one.
 
-The exit code is 2 for a mistake in the options, and 3 if the calendar couldn't be written.
+The exit code is 2 for a mistake in the options, and 3 if the calendar couldn't be written. If a
+`--dim` or `--undimmed` is refused, the message quotes its whole value, or the first on the command
+line if several are wrong. Control characters and invalid bytes are escaped, as in `\x0a` and
+`\x{ff}`, so it's always one line.
 
 ## Dimming on chosen nights
 

@@ -1,6 +1,7 @@
 // The command: reads the engineer's settings from the command line, and prints the calendar.
 import cli
 import io
+import system
 import ./calendar { Year }
 import ./daylight_saving { DaylightSaving, Rule }
 import ./dimming { Period, Plan }
@@ -36,18 +37,17 @@ type Shift = Int where 0 < it < minutes_per_day, "has to be from 1 to 1439"
 // the row before, a warning on standard error gives its date, and the exit code is still 0. Don't
 // sort that list or merge its rows. A list with no warning is safe to sort.
 data Options {
-  year: Year,             // from 1800 to 2200
-  latitude: Latitude,     // negative for south
-  longitude: Longitude,   // negative for west
-  on: Elevation,          // lamps go on as the sun sinks below this; -0.833 is sunset
-  off: Elevation?,        // lamps go off as the sun rises to this (default: the same as --on)
-  utc_offset: Offset,     // of standard time, such as +01:00 or -05:00
-  dst_start: Rule?,       // when clocks go forward, such as 'last Sun Mar 02:00' or '21 Mar 24:00'
-  dst_end: Rule?,         // when they go back; both times are what clocks show before the change
-  dst_shift: Shift?,      // how far they move (default: 60)
-  dim: List<Period>,      // such as 23:00-05:00=50; where periods overlap, the lowest power wins
-  undimmed: List<Dates>,  // nights on which no period is in force, such as '24 Dec,31 Dec'
-  csv: Bool,              // list the events for a spreadsheet, in place of the calendar
+  year: Year,            // from 1800 to 2200
+  latitude: Latitude,    // negative for south
+  longitude: Longitude,  // negative for west
+  on: Elevation,         // lamps go on as the sun sinks below this; -0.833 is sunset
+  off: Elevation?,       // lamps go off as the sun rises to this (default: the same as --on)
+  utc_offset: Offset,    // of standard time, such as +01:00 or -05:00
+  dst_start: Rule?,      // when clocks go forward, such as 'last Sun Mar 02:00' or '21 Mar 24:00'
+  dst_end: Rule?,        // when they go back; both times are what clocks show before the change
+  dst_shift: Shift?,     // how far they move (default: 60)
+  plan_options: List<PlanOption>,
+  csv: Bool,  // list the events for a spreadsheet, in place of the calendar
 }
 
 Options is cli.Cli {
@@ -60,8 +60,35 @@ Options is cli.Cli {
   dst_start as "--dst-start RULE"
   dst_end as "--dst-end RULE"
   dst_shift as "--dst-shift MINUTES"
-  dim as "--dim START-END=PERCENT"
-  undimmed as "--undimmed DATES"
+}
+
+// These share a list and stay as text, so that a refusal can quote the first wrong one of either.
+type PlanOption =
+  | dim(Text)       // such as 23:00-05:00=50; where periods overlap, the lowest power wins
+  | undimmed(Text)  // nights on which no period is in force, such as '24 Dec,31 Dec'
+
+PlanOption is cli.Cli {
+  dim as "--dim START-END=PERCENT", undimmed as "--undimmed DATES"
+}
+
+fn Options.plan(self) -> Plan {
+  var plan = Plan {}
+  for option in @plan_options {
+    match option {
+      :dim(value) => plan.periods.push(read_value<Period>("--dim", value))
+      :undimmed(value) => plan.undimmed.push(read_value<Dates>("--undimmed", value))
+    }
+  }
+
+  plan
+}
+
+fn read_value<T: FromText>(option: Str, value: Str) -> T {
+  T.read(value) else {
+    // `unquoted_line` escapes invalid bytes, and every control character but a tab.
+    message = "{option} '{value.replace("\t", "\\x09")}' {T.misfit}"
+    fail cli.invalid("lamps", system.unquoted_line(message))
+  }
 }
 
 fn Options.clock(self) -> LocalClock {
@@ -113,6 +140,7 @@ fn Options.site(self) -> Site {
 
 fn main() -> u8 {
   options = cli.read<Options>("lamps", reject_repeats: true) catch e { return cli.report(e) }
+  plan = options.plan() catch e { return cli.report(e) }
 
   // `reject_repeats` only covers the options that take a value.
   if Env.args().count(argument => argument == "--csv") > 1 {
@@ -120,7 +148,6 @@ fn main() -> u8 {
   }
 
   site = options.site() catch e { return cli.report(e) }
-  plan = Plan { periods: options.dim, undimmed: options.undimmed }
   if not options.csv { return print(report.text(site, plan, options.year)) }
 
   // The warnings come last, so that they don't scroll away, and even if only some rows got out.

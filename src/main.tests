@@ -78,7 +78,7 @@ fn expect_limits(option: Str, value: Str, limits: [(Str, Bool)]) {
   if option != "--utc-offset" { arguments.push("--utc-offset=+01:00") }
 
   broken = limits.filter(((_, is_kept)) => not is_kept)
-  _ = cli.parse<Options>("lamps", arguments.map(argument => argument[..])) catch e {
+  _ = cli.parse<Options>("lamps", arguments.map(argument => argument[..])).plan() catch e {
     expect not broken.is_empty()
     for (words, _) in broken { expect "{e}".contains(words) }
     return
