@@ -95,14 +95,15 @@ at such a time has its offset from universal time as a remark. Above, `(UTC+02:0
 
 Rows are in the order in which they happen. So the time can go back with the clocks, and where rows
 share a minute, the last one's power holds. **Sorting or merging such a list can burn lamps all day
-or leave a street dark.** If a row's date and time aren't later than those of the row before, there's
-a warning on standard error, with that row's date:
+or leave a street dark.** If a row's date and time aren't later than those of the row before,
+there's a warning on standard error, with that row's date:
 
     lamps: warning: a time on 2027-10-31 repeats or goes back, so keep every row in the order listed
 
-Each such date gets one line, in the order in which they first come up, and the exit code is still 0.
-The `start` row counts too, so an event in the year's first minute brings a warning. A list with no
-warning is in strictly rising order of date and time, and is safe to sort. A calendar has no warning.
+Each such date gets one line, in the order in which they first come up, and the exit code is still
+0. The `start` row counts too, so an event in the year's first minute brings a warning. A list with
+no warning is in strictly rising order of date and time, and is safe to sort. A calendar has no
+warning.
 
 ## Limits of the sun's position
 
@@ -189,14 +190,17 @@ Below, it's *dark* while the sun calls for lamps, and a *night* runs by the cloc
   its events, each once and in order, and there are no others.
 - A row's date and time are what the clock shows at its instant. With any offset in its remark, they
   fit no other instant.
+- The dates to warn of are just those of the rows whose date and time, as printed, aren't later than
+  those of the row before, each once. There are none just when every row is later than all before
+  it.
 
 **Only tested**
 
 - That no run crashes.
 - The sun's position, against published examples, and to 0.02 degrees against the Astronomical
   Almanac's formulas from 1800 to 2200.
-- Reading the options' text, including clauses and lists. Daylight saving rules are also compared
-  with the tz database.
+- Reading the options' text, including clauses and lists, and the wording of refusals. Daylight
+  saving rules are also compared with the tz database.
 - That the calendar and the list are made from the settings that were read, and that all of their
   days and events get printed.
 - That one year's calendar runs into the next, with rules that change the clocks around New Year.
@@ -204,6 +208,7 @@ Below, it's *dark* while the sun calls for lamps, and a *night* runs by the cloc
   02:30", the other columns, the monthly and yearly totals, and the heading.
 - The rest of the `--csv` list: the header, whether a note says `sun` or `dimming`, its remark on a
   skipped time, and that only repeated times have an offset.
+- That each date to warn of gets its line on standard error, and those lines' wording and order.
 
 The tests read back whole printed years, from pole to pole, and compare them minute by minute with a
 plain model. It takes its clock from the tz database and chooses nights in its own way, but shares

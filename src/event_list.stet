@@ -12,8 +12,8 @@ import ./timeline { Site }
 // The list is only safe to sort or merge if it has no `dates_out_of_order`.
 pub data EventList { text: Text, dates_out_of_order: List<time.Date> }
 
-// `reading` is the date and time that the line begins with.
 type Row { line: Text, reading: Reading }
+  claim reading_shown(@line.bytes) == @reading
 
 pub fn of(site: Site, plan: Plan, year: Year) -> EventList {
   all_rows = rows(site.clock, calendar.year(site, plan, year))
@@ -24,12 +24,31 @@ pub fn of(site: Site, plan: Plan, year: Year) -> EventList {
 
 // The dates of the rows that aren't later than the row before, each once and as they first come up.
 fn dates_out_of_order(list: [Row]) -> List<time.Date> {
+  claim every date: time.Date {
+    result.has(date) == any i in 1..list.size {
+      list[i].reading <= list[i - 1].reading and date_of(list[i].reading) == date
+    }
+  }
+
+  claim every date in result { result.count(each => each == date) == 1 }
+
+  // There's no warning just when sorting would move no row, and merging would drop none.
+  claim result.is_empty() == every later, row in list {
+    every earlier in list[..later] { earlier.reading < row.reading }
+  }
+
   var dates = List<time.Date>()
   for i in 1..list.size {
     if list[i].reading <= list[i - 1].reading { dates.push_unique(date_of(list[i].reading)) }
   }
 
   dates
+}
+
+// The date and time that someone would read from the first two columns.
+spec fn reading_shown(line: [u8]) -> Int? {
+  if line.size < 16 { return none }
+  time.epoch_day(try time.parsed_date(line[..10])) * 1440 + (try minutes_shown(line[11..16]))
 }
 
 // The offset that someone would read from a last remark such as (UTC+01:00).
@@ -41,10 +60,7 @@ spec fn offset_remarked(line: [u8]) -> Int? {
 
 // At this instant the clock shows the row's date and time, and has any offset that the row gives.
 spec fn could_mean(line: [u8], clock: LocalClock, at: Int) -> Bool {
-  line.size >= 16
-    and time.parsed_date(line[..10]) is some(date)
-    and minutes_shown(line[11..16]) is some(minutes)
-    and clock.reading_at(at) == time.epoch_day(date) * 1440 + minutes
+  reading_shown(line) == clock.reading_at(at)
     and if offset_remarked(line) is some(offset) { clock.reading_at(at) == at + offset }
 }
 
