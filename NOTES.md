@@ -38,7 +38,8 @@ None.
   midnight, the repeated time belongs to the new day, and an event in it is printed with its date.
 - In the `--csv` list, a time that the clock shows twice gets its offset as a remark. That's enough
   for rule 6, so the offset has no column.
-- A list's warnings come after it, even if it couldn't all be written.
+- A list's warnings come after it, even if it couldn't all be written. If standard error can't be
+  written, they're lost, and the exit code doesn't change.
 - The year begins as 1 January does, so the list's `start` row is later than 00:00 if clocks skip
   that midnight. If they go back across it, a row dated 31 December may follow the `start` row.
 - A night likewise begins when the clock first reaches or passes its noon. If clocks then go back
@@ -60,6 +61,6 @@ None.
 - As in a daylight saving rule, a day may have leading zeros, and any run of white space may stand
   between words or around a list. A period can't begin with a space, or end with one if it has no
   clause.
-- If another option's value is wrong too, that's reported ahead of a wrong `--dim` or `--undimmed`,
-  wherever it stands. A quoted value's own quotes and backslashes aren't escaped.
+- Any other option that's missing or can't be read is reported ahead of a wrong `--dim` or
+  `--undimmed`, wherever it stands. A quoted value's own quotes and backslashes aren't escaped.
 - Only `--dim` and `--undimmed` may be given more than once.
