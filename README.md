@@ -128,6 +128,11 @@ Trondheim's lamps (63.43 north, 10.39 east) then go off at 00:34 standard time o
 at 02:27 on 24 May. Tromsø's are off from 09:31 to 13:53 on 21 December, though the sun never
 reaches -2.
 
+## Limits of the clock rules
+
+A rule such as Israel's, the Friday before March's last Sunday, has to be given as that year's date.
+`last Fri Mar` is right for 2027, but a week late in 2028, which needs `24 Mar`.
+
 ## What's proved and what's tested
 
 The proofs cover the way from the options, once they've been read, to the year's days and events,
@@ -141,7 +146,8 @@ Below, it's *dark* while the sun calls for lamps, and a *night* runs by the cloc
 - The clocks take each daylight saving rule's offset on the day and at the time that it names, in
   the year and the ones before and after, and change at no other time.
 - Daylight saving rules that have been read are refused just when they're incomplete, put the clocks
-  24 hours or more ahead of universal time, or make two changes less than a day apart.
+  24 hours or more ahead of universal time, or make two changes less than a day apart in those three
+  years.
 - Every date of the year is there once. Its day lasts from when the clock first reaches its midnight
   until it first reaches the next, so no minute is lost or counted twice.
 
