@@ -1,21 +1,7 @@
-import server/scenarios { CommandResult, run_command }
-import ./main
+import server/scenarios
+import ./commands { output_of }
 
-fn warning(date: Str) -> Text {
-  "lamps: warning: a time on {date} repeats or goes back, so keep every row in the order listed\n"
-}
-
-// The run succeeds, and warns of just these dates.
-fn list_for(arguments: Str, warned: [Str] = []) -> Text {
-  var list = ""
-  scenarios.run(main.main, autostart: false, () => {
-    ran = run_command("{arguments} --csv")
-    expect ran.exit_code == 0 and ran.stderr == warned.map(date => warning(date)).join("")
-    list = ran.stdout
-  })
-
-  list
-}
+fn list_for(arguments: Str, warned: [Str] = []) -> Text { output_of("{arguments} --csv", warned) }
 
 // Returns all the rows that have one of these dates, in the list's order.
 fn rows_on(list: Str, dates: [Str]) -> Text {
@@ -209,18 +195,4 @@ test "warnings are in the order in which their dates come up, even if that's bac
 
   expect list.lines()[1..5].map(line => "{line[..16]}")
     == ["2027-01-01,00:00", "2027-01-01,00:00", "2027-01-01,00:10", "2026-12-31,11:46"]
-}
-
-test "a refusal prints no header" with scenarios {
-  (arguments, message) = each(
-    ("--csv --latitude 91", "--latitude: has to be from -90 to 90"),
-    ("--csv --latitude 0 --dst-shift 30", "daylight saving needs both --dst-start and --dst-end"),
-    ("--csv --latitude 0 --csv", "--csv was given twice"),
-    ("--csv=true --latitude 0", "--csv doesn't take a value"),
-  )
-
-  scenarios.run(main.main, autostart: false, () => {
-    expect run_command("{arguments} --year 2027 --longitude 0 --on -4 --off -4 --utc-offset +00:00")
-      == CommandResult { exit_code: 2, stderr: "lamps: {message} (see --help)\n" }
-  })
 }

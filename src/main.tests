@@ -1,11 +1,11 @@
-// These tests run the real main on a simulated machine.
+// The command line: its defaults, its help and all of its refusals.
 import shlex
-import server/scenarios { CommandResult, run_command }
+import server/scenarios
+import ./commands { expect_refusal, output_of }
 
-fn expect_refusal(arguments: Str, message: Str) {
-  expect run_command(arguments)
-    == CommandResult { exit_code: 2, stderr: "lamps: {message} (see --help)\n" }
-}
+// All that's required, for a test to add its mistake to.
+const without_offset = "--year 2027 --latitude 50 --longitude 15 --on -4"
+const good_site = without_offset + " --utc-offset +01:00"
 
 test "a number that's out of range is refused" with scenarios {
   (arguments, message) = each(
@@ -15,13 +15,12 @@ test "a number that's out of range is refused" with scenarios {
     ("--year 2027 --latitude 0 --longitude 0 --on -91", "--on: has to be from -90 to 90"),
   )
 
-  scenarios.run(main, autostart: false, () => {
-    expect_refusal("--utc-offset +00:00 {arguments}", message)
-  })
+  expect_refusal("--utc-offset +00:00 {arguments}", message)
 }
 
+const needs_both = "daylight saving needs both --dst-start and --dst-end"
+
 test "clock rules that are incomplete or contradictory are refused" with scenarios {
-  needs_both = "daylight saving needs both --dst-start and --dst-end"
   (arguments, message) = each(
     ("--dst-start '1 Apr 02:00'", needs_both),
     ("--dst-end '1 Oct 02:00'", needs_both),
@@ -38,10 +37,21 @@ test "clock rules that are incomplete or contradictory are refused" with scenari
     ),
   )
 
-  scenarios.run(main, autostart: false, () => {
-    site = "--year 2027 --latitude 50 --longitude 15 --on -4 --utc-offset +01:00"
-    expect_refusal("{site} {arguments}", message)
-  })
+  expect_refusal("{good_site} {arguments}", message)
+}
+
+test "a refusal prints no header for --csv" with scenarios {
+  (arguments, message) = each(
+    ("--csv --latitude 91", "--latitude: has to be from -90 to 90"),
+    ("--csv --latitude 0 --dst-shift 30", needs_both),
+    ("--csv --latitude 0 --csv", "--csv was given twice"),
+    ("--csv=true --latitude 0", "--csv doesn't take a value"),
+  )
+
+  expect_refusal(
+    "{arguments} --year 2027 --longitude 0 --on -4 --off -4 --utc-offset +00:00",
+    message,
+  )
 }
 
 fn site_of(arguments: [Str]) -> Site { cli.parse<Options>("lamps", arguments).site() }
@@ -62,20 +72,16 @@ test "--off defaults to --on, and --dst-shift to an hour" {
 }
 
 test "a period that starts at 24:00 is refused with the reason" with scenarios {
-  scenarios.run(main, autostart: false, () => {
-    site = "--year 2027 --latitude 50 --longitude 15 --on -4 --utc-offset +01:00"
-    ran = run_command("{site} --dim 24:00-05:00=50")
-    expect ran.exit_code == 2 and ran.stdout == ""
-    expect ran.stderr.contains("a start before 24:00")
-  })
+  expect_refusal("{good_site} --dim 24:00-05:00=50", "--dim '24:00-05:00=50' {Period.misfit}")
+  expect Period.misfit.contains("a start before 24:00")
 }
 
 // Each limit has the words that tell a user of it, and whether `value` keeps to it. A value that
 // keeps to them all is accepted, and any other is refused in words that name each one it breaks.
 fn expect_limits(option: Str, value: Str, limits: [(Str, Bool)]) {
-  var arguments: List<Text> = ["--year=2027", "--latitude=50", "--longitude=15", "--on=-4"]
+  others = if option == "--utc-offset" { without_offset } else { good_site }
+  var arguments = others.words().map(word => "{word}")
   arguments.push("{option}={value}")
-  if option != "--utc-offset" { arguments.push("--utc-offset=+01:00") }
 
   broken = limits.filter(((_, is_kept)) => not is_kept)
   _ = cli.parse<Options>("lamps", arguments.map(argument => argument[..])).plan() catch e {
@@ -146,6 +152,25 @@ test "clauses are refused with the limit that they break" {
   expect_limits("--dim", "23:00-05:00=50 {clauses}", [(words, false)])
 }
 
+test "a mistake in a list or a clause is refused, in words that quote the value" with scenarios {
+  (before, option, value, after) = each(
+    ("", "--undimmed", "31 Apr", ""),
+    ("", "--dim", "23:00-05:00=50 in 1 Oct-31 Mar on Fri", ""),
+    ("", "--dim", "23:00-05:00=50 in 1 Oct-last Sun Mar", ""),
+    (
+      "--dim 22:00-06:00=70",
+      "--dim",
+      "23:00-05:00=50 in 1 Mar,31 Apr",
+      "--dim '01:00-04:00=0 on Fry'",
+    ),
+    ("--undimmed '24 Dec'", "--undimmed", "26 Dec,1 Jna", ""),
+  )
+
+  advice = if option == "--dim" { Period.misfit } else { Dates.misfit }
+  expect advice.starts_with("has to be ")
+  expect_refusal("{good_site} {before} {option} '{value}' {after}", "{option} '{value}' {advice}")
+}
+
 // Something that may be typed in a value, and how a refusal shows it.
 table Piece  | typed: Str       | shown: Str {
   period     | "23:00-05:00=50" | "23:00-05:00=50"
@@ -181,41 +206,31 @@ test "a refusal quotes the first wrong value of either option, whole and on one 
   shown = (first.mistake else []).map(piece => "{piece.shown}").join("")
   advice = if first.is_dim { Period.misfit } else { Dates.misfit }
   words = given.flat_map(each => each.arguments())
-  scenarios.run(main, autostart: false, () => {
-    site = "--year 2027 --latitude 50 --longitude 15 --on -4 --utc-offset +01:00"
-    expect_refusal(
-      "{site} {shlex.join(words.map(word => word[..]))}",
-      "{first.option()} '{shown}!' {advice}",
-    )
-  })
+  expect_refusal(
+    "{good_site} {shlex.join(words.map(word => word[..]))}",
+    "{first.option()} '{shown}!' {advice}",
+  )
 }
 
 test "a refusal escapes every control character" with scenarios {
-  scenarios.run(main, autostart: false, () => {
-    site = "--year 2027 --latitude 50 --longitude 15 --on -4 --utc-offset +01:00"
-    for code in 1..0xa0 {
-      if 0x20 <= code < 0x7f { continue }
-      typed = "{Char(u8(code))}"
-      shown = typed.bytes.map(byte => "\\x{Int(byte).hex(2)}").join("")
-      expect_refusal("{site} --undimmed '{typed}'", "--undimmed '{shown}' {Dates.misfit}")
-    }
-  })
+  for code in 1..0xa0 {
+    if 0x20 <= code < 0x7f { continue }
+    typed = "{Char(u8(code))}"
+    shown = typed.bytes.map(byte => "\\x{Int(byte).hex(2)}").join("")
+    expect_refusal("{good_site} --undimmed '{typed}'", "--undimmed '{shown}' {Dates.misfit}")
+  }
 }
 
 test "the help explains the clauses, and whose the small hours are" with scenarios {
-  scenarios.run(main, autostart: false, () => {
-    help = run_command("--help").stdout
-    for words in ["on WEEKDAYS", "in DATES", "except DATES", "--undimmed DATES", "Friday's night"] {
-      expect help.contains(words)
-    }
-  })
+  help = output_of("--help")
+  for words in ["on WEEKDAYS", "in DATES", "except DATES", "--undimmed DATES", "Friday's night"] {
+    expect help.contains(words)
+  }
 }
 
 test "the help explains --csv" with scenarios {
-  scenarios.run(main, autostart: false, () => {
-    help = run_command("--help").stdout
-    for words in ["  --csv  ", "date,time,power,note", "dimming (UTC+01:00)", "a warning"] {
-      expect help.contains(words)
-    }
-  })
+  help = output_of("--help")
+  for words in ["  --csv  ", "date,time,power,note", "dimming (UTC+01:00)", "a warning"] {
+    expect help.contains(words)
+  }
 }

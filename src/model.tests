@@ -4,8 +4,8 @@
 import time
 import tzdata
 import zone { LocalTime, Zone }
-import server/scenarios { run_command }
-import ./main
+import server/scenarios
+import ./commands { output_of, successful_run, warning }
 import ./sun
 
 // Each clause has its word and its list.
@@ -274,8 +274,7 @@ fn check_warnings(list: Str, warnings: Str) {
     if stamps[i] <= stamps[i - 1] { dates.add(stamps[i][..10]) }
   }
 
-  advice = "repeats or goes back, so keep every row in the order listed"
-  expect warnings == dates.map(date => "lamps: warning: a time on {date} {advice}\n").join("")
+  expect warnings == dates.map(date => warning(date)).join("")
 }
 
 fn check(town: Town) {
@@ -283,16 +282,12 @@ fn check(town: Town) {
     + " --on {town.on} --off {town.off} {town.clock}"
     + town.periods.map(period => period.argument()).join("")
     + town.undimmed.map(list => " --undimmed '{list}'").join("")
-  scenarios.run(main.main, autostart: false, () => {
-    ran = run_command(arguments)
-    expect ran.exit_code == 0 and ran.stderr == ""
-    check_calendar(town, ran.stdout)
+  calendar = output_of(arguments)
+  check_calendar(town, calendar)
 
-    listed = run_command("{arguments} --csv")
-    expect listed.exit_code == 0
-    check_list(town, ran.stdout, listed.stdout)
-    check_warnings(listed.stdout, listed.stderr)
-  })
+  listed = successful_run("{arguments} --csv")
+  check_list(town, calendar, listed.stdout)
+  check_warnings(listed.stdout, listed.stderr)
 }
 
 test "Longyearbyen, with polar days and nights, and dimming in the hour that changes"
@@ -437,13 +432,10 @@ test "a list has a warning just when sorting or merging would change it, however
   )
 
   periods = each("", "--dim 00:00-00:10=0 --dim 23:45-04:00=50")
-  scenarios.run(main.main, autostart: false, () => {
-    ran = run_command(
-      "--year 2027 --latitude 0 --longitude 0 --on -4 --utc-offset +00:00 --csv {periods}"
-        + " --dst-start '{start}' --dst-end '{end}' --dst-shift {each(60, 900)}"
-    )
+  ran = successful_run(
+    "--year 2027 --latitude 0 --longitude 0 --on -4 --utc-offset +00:00 --csv {periods}"
+      + " --dst-start '{start}' --dst-end '{end}' --dst-shift {each(60, 900)}"
+  )
 
-    expect ran.exit_code == 0
-    check_warnings(ran.stdout, ran.stderr)
-  })
+  check_warnings(ran.stdout, ran.stderr)
 }

@@ -1,15 +1,11 @@
 // The owner's examples of calendars, each with the lines that tell the most.
-import server/scenarios { run_command }
-import ./main
+import server/scenarios
+import ./commands { output_of }
 
 // The calendar has these lines, in this order.
 fn expect_lines(arguments: Str, excerpt: Str) {
   wanted = excerpt.lines()
-  scenarios.run(main.main, autostart: false, () => {
-    ran = run_command(arguments)
-    expect ran.exit_code == 0 and ran.stderr == ""
-    expect ran.stdout.lines().filter(line => wanted.has(line)) == wanted
-  })
+  expect output_of(arguments).lines().filter(line => wanted.has(line)) == wanted
 }
 
 test "London switches off later at weekends, and stays bright on holidays" with scenarios {
@@ -132,26 +128,4 @@ test "Tromsø's heading says why an undimmed 1 January is dark at 00:30" with sc
     2027-01-02 Sat  +01:00   24h00m    100%  on all day
     Lit in 2027: 2872h11m
     """)
-}
-
-test "a mistake in a list or a clause is refused, in words that quote the value" with scenarios {
-  (before, option, value, after) = each(
-    ("", "--undimmed", "31 Apr", ""),
-    ("", "--dim", "23:00-05:00=50 in 1 Oct-31 Mar on Fri", ""),
-    ("", "--dim", "23:00-05:00=50 in 1 Oct-last Sun Mar", ""),
-    (
-      "--dim 22:00-06:00=70",
-      "--dim",
-      "23:00-05:00=50 in 1 Mar,31 Apr",
-      "--dim '01:00-04:00=0 on Fry'",
-    ),
-    ("--undimmed '24 Dec'", "--undimmed", "26 Dec,1 Jna", ""),
-  )
-
-  scenarios.run(main.main, autostart: false, () => {
-    site = "--year 2027 --latitude 51.5 --longitude -0.13 --on -4 --off -4 --utc-offset +00:00"
-    ran = run_command("{site} {before} {option} '{value}' {after}")
-    expect ran.exit_code == 2 and ran.stdout == ""
-    expect ran.stderr.starts_with("lamps: {option} '{value}' has to be ")
-  })
 }
