@@ -136,6 +136,32 @@ test "London's list has no warning for a skipped or repeated time that leaves it
     """
 }
 
+test "Lord Howe's clock rules and its list of dates name the same kind of day" with scenarios {
+  set_time_limit(120s)
+  list = list_for(
+    "--year 2027 --latitude -31.55 --longitude 159.08 --on -4 --off -4 --utc-offset +10:30"
+      + " --dst-start ' FIRST  sunday October 2:00 ' --dst-end 'first Sun Apr 02:00' --dst-shift 30"
+      + " --dim '01:45-02:15=50 in first Sat Apr,first Sat Oct,second Sun Aug,third Sun Aug,"
+      + "fourth Sun Aug,last Sun Aug'"
+  )
+
+  expect list.lines().size == 744
+  expect list.lines().filter(line => line.contains("dimming")).join("\n") == """
+    2027-04-04,01:45,50,dimming (UTC+11:00)
+    2027-04-04,02:15,100,dimming
+    2027-08-09,01:45,50,dimming
+    2027-08-09,02:15,100,dimming
+    2027-08-16,01:45,50,dimming
+    2027-08-16,02:15,100,dimming
+    2027-08-23,01:45,50,dimming
+    2027-08-23,02:15,100,dimming
+    2027-08-30,01:45,50,dimming
+    2027-08-30,02:15,100,dimming
+    2027-10-03,01:45,50,dimming
+    2027-10-03,02:30,100,dimming (for the skipped 02:15)
+    """
+}
+
 // It's always night here, so that only the clock matters.
 const cave = "--year 2027 --latitude 50 --longitude 0 --on 90 --utc-offset +00:00"
 

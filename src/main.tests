@@ -54,6 +54,26 @@ test "a refusal prints no header for --csv" with scenarios {
   )
 }
 
+test "29 February is refused in a clock rule, though a list of dates may have it" with scenarios {
+  expect_refusal(
+    "{good_site} --undimmed '29 Feb' --dst-start '29 Feb 02:00' --dst-end 'last Sun Oct 02:00'",
+    "--dst-start {Rule.misfit}",
+  )
+}
+
+test "of several mistakes, the kind decides which is reported, and not its place" with scenarios {
+  (arguments, message) = each(
+    ("--dim 23:00 --csv --csv --dst-shift 30 --off 91", "--off: has to be from -90 to 90"),
+    (
+      "--csv --csv --dst-shift 30 --undimmed '1\tJna' --dim 23:00",
+      "--undimmed '1\\x09Jna' {Dates.misfit}",
+    ),
+    ("--dst-shift 30 --csv --csv", "--csv was given twice"),
+  )
+
+  expect_refusal("{good_site} {arguments}", message)
+}
+
 fn site_of(arguments: [Str]) -> Site { cli.parse<Options>("lamps", arguments).site() }
 
 test "--off defaults to --on, and --dst-shift to an hour" {

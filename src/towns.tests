@@ -129,3 +129,62 @@ test "Tromsø's heading says why an undimmed 1 January is dark at 00:30" with sc
     Lit in 2027: 2872h11m
     """)
 }
+
+test "Santiago's clocks change at 24:00, and skip the start of its dimming" with scenarios {
+  set_time_limit(120s)
+  arguments = "--year 2027 --latitude -33.45 --longitude -70.67 --on -0.833 --utc-offset -04:00"
+    + " --dst-start 'first Sat Sep 24:00' --dst-end 'first Sat Apr 24:00' --dim 00:00-05:00=40"
+  expect_lines(arguments, """
+    Clocks   2027-04-04 00:00-03:00 becomes 2027-04-03 23:00-04:00
+             2027-09-05 00:00-04:00 becomes 2027-09-05 01:00-03:00
+    2027-01-01 Fri  -03:00    9h40m    100%  00:00 down to 40%, 05:00 up to 100%, 06:36 off, 20:56 on at 100%
+    2027-04-03 Sat  changes  13h21m    100%  00:00-03:00 down to 40%, 05:00-03:00 up to 100%, 07:56-03:00 off, 19:35-03:00 on at 100%
+    2027-04-04 Sun  -04:00   12h23m    100%  00:00 down to 40%, 05:00 up to 100%, 06:57 off, 18:34 on at 100%
+    2027-09-05 Sun  changes  11h28m    100%  01:00-03:00 down to 40% (for the skipped 00:00), 05:00-03:00 up to 100%, 07:56-03:00 off, 19:28-03:00 on at 100%
+    Lit in 2027: 4341h30m
+    """)
+}
+
+test "Jerusalem's clocks go forward on a date that's given for the year" with scenarios {
+  set_time_limit(120s)
+  arguments = "--year 2028 --latitude 31.78 --longitude 35.22 --on -4 --off -3 --utc-offset +02:00"
+    + " --dst-start '24 Mar 02:00' --dst-end 'last Sun Oct 02:00' --dst-shift 60"
+  expect_lines(arguments, """
+    Dimming  none
+    Clocks   2028-03-24 02:00+02:00 becomes 2028-03-24 03:00+03:00
+             2028-10-29 02:00+03:00 becomes 2028-10-29 01:00+02:00
+    2028-03-23 Thu  +02:00   11h21m    100%  05:29 off, 18:08 on at 100%
+    2028-03-24 Fri  changes  10h18m    100%  06:27+03:00 off, 19:09+03:00 on at 100%
+    2028-10-29 Sun  changes  13h36m    100%  05:43+02:00 off, 17:07+02:00 on at 100%
+    Lit in 2028: 4167h51m
+    """)
+}
+
+test "St John's has an event with its own date, after clocks go back across midnight"
+    with scenarios {
+  set_time_limit(120s)
+  arguments = "--year 2009 --latitude 47.56 --longitude -52.71 --on -56 --off -4"
+    + " --utc-offset -03:30 --dst-start 'second Sun Mar 00:01' --dst-end 'first Sun Nov 00:01'"
+    + " --dst-shift 60 --dim 23:15-00:30=50"
+  expect_lines(arguments, """
+    Clocks   2009-03-08 00:01-03:30 becomes 2009-03-08 01:01-02:30
+             2009-11-01 00:01-02:30 becomes 2009-10-31 23:01-03:30
+    2009-03-08 Sun  changes   0h00m     off  off all day
+    2009-10-31 Sat  -02:30    7h09m     off  00:15 on at 50%, 00:30 up to 100%, 07:24 off
+    2009-11-01 Sun  changes   8h16m     off  2009-10-31 23:08-03:30 on at 50%, 00:30-03:30 up to 100%, 06:25-03:30 off, 23:01-03:30 on at 100%, 23:15-03:30 down to 50%
+    Lit in 2009: 921h17m
+    """)
+}
+
+test "a town whose clock rules have traded places begins on daylight saving" with scenarios {
+  set_time_limit(120s)
+  arguments = "--year 2027 --latitude 50 --longitude 15 --on -4 --off -4 --utc-offset +01:00"
+    + " --dst-start '28 Oct 02:00' --dst-end 'last Sun Oct 03:00' --dst-shift 60"
+  expect_lines(arguments, """
+    Clocks   2027-10-31 03:00+02:00 becomes 2027-10-31 02:00+01:00
+    2027-01-01 Fri  +02:00   15h03m    100%  08:35 off, 17:32 on at 100%
+    2027-10-28 Thu  +02:00   13h17m    100%  07:22 off, 18:05 on at 100%
+    2027-10-31 Sun  changes  14h27m    100%  06:27+01:00 off, 17:00+01:00 on at 100%
+    Lit in 2027: 4014h28m
+    """)
+}
