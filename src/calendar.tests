@@ -1,27 +1,12 @@
-import ./daylight_saving { DaylightSaving, Rule }
 import ./dimming { Period }
 import ./local_time { Change }
-import ./photocell { Thresholds }
-import ./sun { Place }
+import ./samples { clock_of, plan_of, site_at }
 
 fn date(text: Str) -> time.Date { time.Date.parse(text) else panic("that's a date") }
-fn rule(text: Str) -> Rule { Rule.read(text) else panic("that's a rule") }
-
-fn site_at(latitude: F64, longitude: F64, clock: LocalClock) -> Site {
-  Site {
-    place: Place { latitude, longitude },
-    thresholds: Thresholds { on: -4.0, off: -4.0 },
-    clock,
-  }
-}
-
-const utc = LocalClock { first: Offset { minutes: 0 } }
 
 // It's always night here, so that only the clock matters.
 fn cave(start: Str, end: Str, year: Year) -> Site {
-  saving = DaylightSaving { offset: Offset { minutes: 60 }, start: rule(start), end: rule(end) }
-  clock = saving.clock(utc.first, year) catch _ { panic("they're far apart") }
-  Site { ..site_at(50.0, 0.0, clock), thresholds: Thresholds { on: 90.0, off: 90.0 } }
+  site_at(50.0, 0.0, on: 90.0, off: 90.0, clock: clock_of(start, end, year))
 }
 
 fn lit_hours(site: Site, first: Str, last: Str) -> List<F64> {
@@ -36,7 +21,7 @@ test "a polar night is lit throughout and a polar day never is, with no events" 
     (-90.0, "2027-06-21", 1440),
   )
 
-  schedule = days(site_at(latitude, 15.6, utc), Plan {}, date(when), date(when))[0].schedule
+  schedule = days(site_at(latitude, 15.6), Plan {}, date(when), date(when))[0].schedule
   expect schedule.events == [] and schedule.lit_minutes == lit_minutes
 }
 
@@ -60,8 +45,7 @@ test "an event that's skipped at New Year is in just one of the years" {
 
 // Lists the clock's time and the new power at each event, from Friday 12 to Sunday 14 March 2027.
 fn weekend_events(site: Site, period: Str) -> List<Text> {
-  plan = Plan { periods: [Period.read(period) else panic("that's a period")] }
-  days(site, plan, date("2027-03-12"), date("2027-03-14")).flat_map(day => {
+  days(site, plan_of([period]), date("2027-03-12"), date("2027-03-14")).flat_map(day => {
     day.schedule.events.map(event => {
       shown = local_time.format_time(local_time.time_of(event.at + event.offset.minutes))
       "{day.date.day} {shown} {event.after}"
@@ -84,7 +68,7 @@ test "when clocks go back across noon, the night that has ended doesn't return" 
 test "the farthest offsets still give a whole day" {
   clock = LocalClock { first: Offset { minutes: each(-1439, 1439) } }
   leap_day = date("2028-02-29")
-  expect days(site_at(0.0, 0.0, clock), Plan {}, leap_day, leap_day)[0].minutes == 1440
+  expect days(site_at(0.0, 0.0, clock: clock), Plan {}, leap_day, leap_day)[0].minutes == 1440
 }
 
 test "an event isn't listed again after the clock has gone back and forth by nearly two days" {
@@ -119,8 +103,8 @@ table words_for(near: Near) -> Str {
   :first_sunday => "first Sun Jan"
 }
 
-fn rule_near(near: Near, at: local_time.TimeOfDay) -> Rule {
-  rule("{words_for(near)} {local_time.format_time(at)}")
+fn rule_near(near: Near, at: local_time.TimeOfDay) -> Text {
+  "{words_for(near)} {local_time.format_time(at)}"
 }
 
 test "one year's calendar runs into the next, however the clocks change around New Year" (
@@ -131,19 +115,16 @@ test "one year's calendar runs into the next, however the clocks change around N
   shift: Shift,
   period: Period,
 ) {
-  saving = DaylightSaving {
-    offset: Offset { minutes: min(standard.minutes + shift, 1439) },
-    start: rule_near(start.0, start.1),
-    end: rule_near(end.0, end.1),
-  }
+  summer = Offset { minutes: min(standard.minutes + shift, 1439) }
+  (forward, back) = (rule_near(start.0, start.1), rule_near(end.0, end.1))
 
   // Each year has a clock of its own, made from the rules for three years.
-  old_clock = saving.clock(standard, year - 1) catch _ { return }
-  new_clock = saving.clock(standard, year) catch _ { return }
+  old_clock = clock_of(forward, back, year - 1, standard, summer) catch _ { return }
+  new_clock = clock_of(forward, back, year, standard, summer) catch _ { return }
   (eve, new_year) = (date("{year - 1}-12-31"), date("{year}-01-01"))
   plan = Plan { periods: [period] }
-  ending = days(site_at(50.0, 0.0, old_clock), plan, eve, eve)[0]
-  beginning = days(site_at(50.0, 0.0, new_clock), plan, new_year, new_year)[0]
+  ending = days(site_at(50.0, 0.0, clock: old_clock), plan, eve, eve)[0]
+  beginning = days(site_at(50.0, 0.0, clock: new_clock), plan, new_year, new_year)[0]
 
   expect ending.minutes > 0 and beginning.minutes > 0
   expect beginning.start == ending.start + ending.minutes

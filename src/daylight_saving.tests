@@ -1,6 +1,6 @@
 import tzdata
+import ./samples { clock_of, rule }
 
-fn rule(text: Str) -> Rule { Rule.read(text) else panic("that's a rule") }
 fn offset(text: Str) -> Offset { Offset.read(text) else panic("that's an offset") }
 
 test "names may be short or long, in either case" {
@@ -63,13 +63,7 @@ test "agrees with the tz database on both sides of every half hour" {
   town = each(Town.all)
   year: time.Year = each(2023, 2024, 2025)
   zone = tzdata.load(town.zone) else panic("that's a zone")
-  saving = DaylightSaving {
-    offset: offset(town.summer),
-    start: rule(town.start),
-    end: rule(town.end),
-  }
-
-  clock = saving.clock(offset(town.standard), year)
+  clock = clock_of(town.start, town.end, year, offset(town.standard), offset(town.summer))
   new_year = local_time.midnight(time.Date { year, month: 1, day: 1 })
   for half_hour in -100..367 * 48 {
     for at in [new_year + half_hour * 30 - 1, new_year + half_hour * 30] {
@@ -86,6 +80,5 @@ test "changes that are less than a day apart are refused" {
     ("1 Jan 00:00", "31 Dec 24:00"),
   )
 
-  saving = DaylightSaving { offset: offset("+01:00"), start: rule(start), end: rule(end) }
-  expect saving.clock(offset("+00:00"), 2027) fails ChangesTooClose {}
+  expect clock_of(start, end, 2027) fails ChangesTooClose {}
 }

@@ -1,6 +1,8 @@
+import ./samples { plan_of }
+
 // Returns the power at each of the times.
 fn powers(periods: [Str], times: [Str]) -> List<Int> {
-  plan = Plan { periods: periods.map(text => Period.read(text) else panic("that's a period")) }
+  plan = plan_of(periods)
   times.map(time => Int(allowed_power(plan, parse_time(time) else panic("that's a time"))))
 }
 
@@ -26,11 +28,7 @@ test "where periods overlap, the lowest power wins in either order" {
 
 // The same for hours counted from the start of Friday 2 January 1970.
 fn powers_from_friday(periods: [Str], hours: [Int], undimmed: [Str] = []) -> List<Int> {
-  plan = Plan {
-    periods: periods.map(text => Period.read(text) else panic("that's a period")),
-    undimmed: undimmed.map(text => Dates.read(text) else panic("those are dates")),
-  }
-
+  plan = plan_of(periods, undimmed)
   hours.map(hour => Int(allowed_power(plan, minutes_per_day + hour * 60)))
 }
 

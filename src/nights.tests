@@ -1,4 +1,4 @@
-fn dates(text: Str) -> Dates { Dates.read(text) else panic("those are dates") }
+import ./samples { dates }
 
 fn nights_of(year: time.Year) -> List<time.Date> {
   time.Date { year, month: 1, day: 1 }.through(time.Date { year, month: 12, day: 31 })

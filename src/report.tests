@@ -1,10 +1,8 @@
 import ./date_names
-import ./daylight_saving { DaylightSaving, Rule }
-import ./dimming { Period }
 import ./lamps { Schedule }
-import ./nights { Dates }
+import ./nights
 import ./photocell { Photocell }
-import ./sun { Place }
+import ./samples { clock_of, plan_of, site_at }
 
 const winter = Offset { minutes: 60 }
 const summer = Offset { minutes: 120 }
@@ -80,22 +78,11 @@ test "a skipped event says what time it was set for" {
   expect action(Event { ..skipped, due: local_time.midnight(date) + 180 }) == "down to 50%"
 }
 
-fn clock_of(start: Str, end: Str, year: Year) -> LocalClock {
-  [some(first), some(last)] = [Rule.read(start), Rule.read(end)] else panic("those are rules")
-  DaylightSaving { offset: summer, start: first, end: last }.clock(winter, year) catch _ {
-    panic("they're far apart")
-  }
-}
-
 test "the heading repeats the settings" {
-  site = Site {
-    place: Place { latitude: -33.5, longitude: 18.25 },
-    thresholds: Thresholds { on: -6.0, off: -2.5 },
-    clock: clock_of("first Sun Oct 02:00", "first Sun Apr 03:00", 2027),
-  }
-
-  periods = [Period { start: 1380, end: 300, power: 50 }, Period { start: 60, end: 1440, power: 0 }]
-  expect heading(site, Plan { periods }, 2027).lines()[..8].join("\n") == """
+  clock = clock_of("first Sun Oct 02:00", "first Sun Apr 03:00", 2027, winter, summer)
+  site = site_at(-33.5, 18.25, -6.0, -2.5, clock)
+  plan = plan_of(["23:00-05:00=50", "01:00-24:00=0"])
+  expect heading(site, plan, 2027).lines()[..8].join("\n") == """
     Streetlight calendar for 2027
 
     Place    33.5 degrees south, 18.25 degrees east
@@ -110,8 +97,7 @@ test "the heading repeats the settings" {
 }
 
 fn heading_at_equator(thresholds: Thresholds, plan: Plan) -> Text {
-  place = Place { latitude: 0.0, longitude: 0.0 }
-  heading(Site { place, thresholds, clock: LocalClock { first: winter } }, plan, 2027)
+  heading(site_at(0.0, 0.0, thresholds.on, thresholds.off), plan, 2027)
 }
 
 fn elevations_in(text: Str, label: Str) -> List<F64> {
@@ -169,16 +155,12 @@ const nights_line = "Nights   run from 12:00 on the day named until 12:00 the ne
 
 test "if any period has a clause, each has its own line in the heading" {
   clause = each("on Fri", "in 1 May", "except 1 May")
-  texts: List<Text> = ["23:00-05:00=50", "1:00-2:00=0 {clause}"]
-  periods = texts.map(text => Period.read(text) else panic("that's a period"))
-  expect dimming_lines(Plan { periods })
+  expect dimming_lines(plan_of(["23:00-05:00=50", "1:00-2:00=0 {clause}"]))
     == "Dimming  23:00-05:00=50%\n         01:00-02:00=0% {clause}\n{nights_line}"
 }
 
 test "the heading has all the undimmed dates as one list, even with no dimming" {
-  undimmed =
-    ["31 Dec, 24 Dec", "31 Dec"].map(text => Dates.read(text) else panic("those are dates"))
-  expect dimming_lines(Plan { undimmed })
+  expect dimming_lines(plan_of([], ["31 Dec, 24 Dec", "31 Dec"]))
     == "Dimming  none\nUndimmed 31 Dec,24 Dec,31 Dec\n{nights_line}"
 }
 
@@ -203,8 +185,12 @@ test "the heading says how nights run just when it names a day" (plan: Plan) {
   expect nights.night_of(last + 1) > date
 }
 
+fn changes_listed(start: Str, end: Str, year: Year) -> List<Text> {
+  clock_changes(clock_of(start, end, year, winter, summer), year)
+}
+
 test "a change of clocks across New Year is in the heading of both years" {
-  expect clock_changes(clock_of("1 Jun 02:00", "1 Jan 00:00", 2027), 2027) == [
+  expect changes_listed("1 Jun 02:00", "1 Jan 00:00", 2027) == [
     "2027-01-01 00:00+02:00 becomes 2026-12-31 23:00+01:00",
     "2027-06-01 02:00+01:00 becomes 2027-06-01 03:00+02:00",
     "2028-01-01 00:00+02:00 becomes 2027-12-31 23:00+01:00",
@@ -213,8 +199,7 @@ test "a change of clocks across New Year is in the heading of both years" {
 
 test "a rule that finds the clocks already at its offset isn't listed as a change" {
   // The start comes before the end in 2029, and after it in 2030.
-  expect clock_changes(clock_of("first Sun Apr 02:00", "4 Apr 03:00", 2030), 2030)
+  expect changes_listed("first Sun Apr 02:00", "4 Apr 03:00", 2030)
     == ["2030-04-07 02:00+01:00 becomes 2030-04-07 03:00+02:00"]
-  expect clock_changes(clock_of("last Sun Dec 24:00", "28 Dec 03:00", 2023), 2023)
-    == ["UTC+01:00 all year"]
+  expect changes_listed("last Sun Dec 24:00", "28 Dec 03:00", 2023) == ["UTC+01:00 all year"]
 }

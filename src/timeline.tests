@@ -1,16 +1,9 @@
 import time
 import ./local_time { Change }
+import ./samples { site_at }
 
 fn instant(text: Str) -> Instant {
   (time.parse("{text}:00Z") else panic("that's a time")).seconds() / 60
-}
-
-fn site_at(latitude: F64, longitude: F64, on: Elevation, off: Elevation) -> Site {
-  Site {
-    place: Place { latitude, longitude },
-    thresholds: Thresholds { on, off },
-    clock: LocalClock { first: Offset { minutes: 0 } },
-  }
 }
 
 test "London's sunrise and sunset at midsummer are the published 04:43 and 21:21, to a minute" {
@@ -43,6 +36,6 @@ test "the timer jumps when clocks go forward, and waits when they go back" {
     changes: [Change { at: 2, offset: ahead }, Change { at: 4, offset: standard }],
   }
 
-  site = Site { ..site_at(0.0, 0.0, 0.0, 0.0), clock }
+  site = site_at(0.0, 0.0, 0.0, 0.0, clock)
   expect minutes(site, 0, 9).map(minute => minute.timer) == [0, 1, 5, 6, 6, 6, 6, 7, 8]
 }
