@@ -1,5 +1,6 @@
 import server/scenarios
-import ./commands { output_of }
+import ./commands { output_of, successful_run }
+import ./comparison { check_warnings }
 
 fn list_for(arguments: Str, warned: [Str] = []) -> Text { output_of("{arguments} --csv", warned) }
 
@@ -221,4 +222,23 @@ test "warnings are in the order in which their dates come up, even if that's bac
 
   expect list.lines()[1..5].map(line => "{line[..16]}")
     == ["2027-01-01,00:00", "2027-01-01,00:00", "2027-01-01,00:10", "2026-12-31,11:46"]
+}
+
+test "a list has a warning just when sorting or merging would change it, however clocks change"
+    with scenarios {
+  set_time_limit(120s)
+  (start, end) = each(
+    ("1 Apr 22:00", "1 Oct 10:00"),
+    ("1 Apr 05:00", "1 Oct 00:30"),
+    ("1 Jun 12:00", "1 Jan 00:30"),
+    ("31 Dec 23:30", "1 Jun 19:00"),
+  )
+
+  periods = each("", "--dim 00:00-00:10=0 --dim 23:45-04:00=50")
+  ran = successful_run(
+    "--year 2027 --latitude 0 --longitude 0 --on -4 --utc-offset +00:00 --csv {periods}"
+      + " --dst-start '{start}' --dst-end '{end}' --dst-shift {each(60, 900)}"
+  )
+
+  check_warnings(ran.stdout, ran.stderr)
 }
