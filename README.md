@@ -51,7 +51,7 @@ says how nights run.
 
 A period may be followed by `on WEEKDAYS`, `in DATES` and `except DATES`, each at most once and in
 that order. It's in force only during nights that match its `on` and its `in`, where given, and
-don't match its `except`. This town switches off in winter, later at weekends, and stays bright on
+don't match its `except`. This town switches off in winter, later at weekends, and is undimmed on
 three holidays:
 
     --dim '00:30-05:00=0 on Sun-Thu in 1 Oct-31 Mar except 26 Dec' \
@@ -95,7 +95,7 @@ at such a time has its offset from universal time as a remark. Above, `(UTC+02:0
 
 Rows are in the order in which they happen. So the time can go back with the clocks, and where rows
 share a minute, the last one's power holds. **Sorting or merging such a list can burn lamps all day
-or leave a street dark.** If a row's date and time aren't later than those of the row before,
+or leave a street unlit.** If a row's date and time aren't later than those of the row before,
 there's a warning on standard error, with that row's date:
 
     lamps: warning: a time on 2027-10-31 repeats or goes back, so keep every row in the order listed

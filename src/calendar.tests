@@ -4,7 +4,7 @@ import ./samples { clock_of, plan_of, site_at }
 
 fn date(text: Str) -> time.Date { time.Date.parse(text) else panic("that's a date") }
 
-// It's always night here, so that only the clock matters.
+// It's always dark here, so that only the clock matters.
 fn cave(start: Str, end: Str, year: Year) -> Site {
   site_at(50.0, 0.0, on: 90.0, off: 90.0, clock: clock_of(start, end, year))
 }
@@ -13,7 +13,7 @@ fn lit_hours(site: Site, first: Str, last: Str) -> List<F64> {
   days(site, Plan {}, date(first), date(last)).map(day => F64(day.schedule.lit_minutes) / 60.0)
 }
 
-test "a polar night is lit throughout and a polar day never is, with no events" {
+test "a polar midwinter is lit throughout and a midsummer never is, with no events" {
   (latitude, when, lit_minutes) = each(
     (78.2, "2027-12-21", 1440),
     (78.2, "2027-06-21", 0),

@@ -163,7 +163,7 @@ test "Lord Howe's clock rules and its list of dates name the same kind of day" w
     """
 }
 
-// It's always night here, so that only the clock matters.
+// It's always dark here, so that only the clock matters.
 const cave = "--year 2027 --latitude 50 --longitude 0 --on 90 --utc-offset +00:00"
 
 test "a repeated time has its offset as a remark, and the minutes on either side don't"

@@ -14,7 +14,7 @@ pub data Schedule { opening_power: Power, events: List<Event>, lit_minutes: Int 
 fn power_in(minute: Minute, plan: Plan) -> Power {
   claim result == wanted_power(minute, plan)
 
-  if minute.is_night { allowed_power(plan, minute.timer) } else { 0 }
+  if minute.is_dark { allowed_power(plan, minute.timer) } else { 0 }
 }
 
 // The power that someone would have at `at` by obeying the events in the order listed.
@@ -25,27 +25,27 @@ spec fn obeyed(opening_power: Int, events: [Event], at: Int) -> Int {
 
 spec fn times_listed(events: [Event], due: Int) -> Int { events.count(event => event.due == due) }
 
-// The timer passes `due` in the night between these minutes, and the allowed power changes there.
+// The timer passes `due` between these two dark minutes, and the allowed power changes there.
 spec fn falls_due(previous: Minute, now: Minute, plan: Plan, due: Int) -> Bool {
-  previous.is_night
-    and now.is_night
+  previous.is_dark
+    and now.is_dark
     and previous.timer < due <= now.timer
     and planned_power(plan, due - 1) != planned_power(plan, due)
 }
 
-// The allowed power at night, and none by day.
+// The allowed power while it's dark, and none while it's light.
 pub spec fn wanted_power(minute: Minute, plan: Plan) -> Int {
-  if minute.is_night { planned_power(plan, minute.timer) } else { 0 }
+  if minute.is_dark { planned_power(plan, minute.timer) } else { 0 }
 }
 
-// Either the sun has switched the lamps or dimming has fallen due, and by day they only go off. The
-// event has the powers on either side of that, which differ.
+// Either the sun has switched the lamps or dimming has fallen due, and if it's light they only go
+// off. The event has the powers on either side of that, which differ.
 spec fn is_caused(event: Event, previous: Minute, now: Minute, plan: Plan) -> Bool {
   has_cause = match event.due {
     some(due) => falls_due(previous, now, plan, due)
       and event.before == planned_power(plan, due - 1)
       and event.after == planned_power(plan, due)
-    none => previous.is_night != now.is_night
+    none => previous.is_dark != now.is_dark
       and event.before == wanted_power(previous, plan)
       and event.after == wanted_power(now, plan)
   }
@@ -54,7 +54,7 @@ spec fn is_caused(event: Event, previous: Minute, now: Minute, plan: Plan) -> Bo
     and event.before != event.after
     and event.at == now.at
     and event.offset == now.offset
-    and (now.is_night or event.after == 0)
+    and (now.is_dark or event.after == 0)
 }
 
 pub spec fn closing_power(opening_power: Int, events: [Event]) -> Int {
@@ -91,12 +91,12 @@ fn events_between(previous: Minute, now: Minute, plan: Plan) -> List<Event> {
   }
 
   var events = List<Event>()
-  if previous.is_night != now.is_night {
+  if previous.is_dark != now.is_dark {
     (before, after) = (power_in(previous, plan), power_in(now, plan))
     if before != after {
       events.push(Event { at: now.at, offset: now.offset, before, after, due: none })
     }
-  } else if now.is_night {
+  } else if now.is_dark {
     for due in previous.timer + 1..now.timer + 1 {
       invariant every event in events {
         is_caused(event, previous, now, plan) and event.due is some(listed) and listed < due
@@ -123,7 +123,7 @@ pub spec fn is_called_for(event: Event, minutes: [Minute], plan: Plan) -> Bool {
   1 <= i < minutes.size and is_caused(event, minutes[i - 1], minutes[i], plan)
 }
 
-// Obeying the events gives the allowed power all night, and none by day.
+// Obeying the events gives the allowed power whenever it's dark, and none while it's light.
 spec fn gives_wanted_power(
   opening_power: Int,
   events: [Event],

@@ -3,7 +3,7 @@ import server/scenarios
 import ./comparison { check }
 import ./model { Dim, Town }
 
-test "Longyearbyen, with polar days and nights, and dimming in the hour that changes"
+test "Longyearbyen, with months of light and of dark, and dimming in the hour that changes"
     with scenarios {
   set_time_limit(120s)
   check(Town {
@@ -77,7 +77,7 @@ test "from pole to pole, with a clock that's far from the sun's time" with scena
   })
 }
 
-test "undimmed polar nights, at New Year and when the clocks change" with scenarios {
+test "undimmed nights in the Arctic, at New Year and when the clocks change" with scenarios {
   set_time_limit(120s)
   check(Town {
     zone: "Arctic/Longyearbyen",
@@ -92,7 +92,7 @@ test "undimmed polar nights, at New Year and when the clocks change" with scenar
   })
 }
 
-test "chosen polar nights, in a leap year and a common one" with scenarios {
+test "chosen nights in the Arctic, in a leap year and a common one" with scenarios {
   set_time_limit(120s)
   check(Town {
     zone: "Arctic/Longyearbyen",

@@ -1,15 +1,15 @@
-// Returns a character for each elevation: # at night, and . by day.
+// Returns a character for each elevation: # if it's dark, and . if it's light.
 fn follow(on: Elevation, off: Elevation, elevations: [Elevation]) -> Text {
   var photocell = Photocell(Thresholds { on, off }, elevations[0]), states = ""
   for elevation in elevations {
     photocell.see(elevation)
-    states.add(if photocell.is_night { "#" } else { "." })
+    states.add(if photocell.is_dark { "#" } else { "." })
   }
 
   states
 }
 
-test "with one threshold, it's night whenever the sun is below it" {
+test "with one threshold, it's dark whenever the sun is below it" {
   expect follow(-4.0, -4.0, [0.0, -4.0, -4.1, -20.0, -4.1, -4.0, 0.0]) == "..###.."
 }
 

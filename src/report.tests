@@ -35,7 +35,7 @@ test "an ordinary day" {
     == "2027-03-28 Sun  +01:00   10h05m     50%  05:00 up to 100%, 06:05 off, 20:00 on at 100%\n"
 }
 
-test "a polar day or night says so" {
+test "a day that's all light or all dark says so" {
   expect row_of([winter], 0, [], 0) == "2027-03-28 Sun  +01:00    0h00m     off  off all day\n"
   expect row_of([winter], 100, [event(1380, winter, 100, 50)], 1440)
     == "2027-03-28 Sun  +01:00   24h00m    100%  on all day, 23:00 down to 50%\n"
@@ -142,7 +142,7 @@ test "someone who follows the heading's words switches just when the lamps do" (
     since_switch.push(now)
     before = now
     photocell.see(now)
-    expect is_lit == photocell.is_night
+    expect is_lit == photocell.is_dark
   }
 }
 

@@ -3,14 +3,14 @@
 // Looking at every minute takes a fraction of a second for a year. Unlike a formula for the times
 // of dusk and dawn, it needs no special case for a day that has none, or one, or three.
 import ./local_time { Instant, LocalClock, Offset, Reading, minutes_per_day }
-import ./photocell { Photocell, Thresholds, is_night_after }
+import ./photocell { Photocell, Thresholds, is_dark_after }
 import ./sun { Elevation, Place }
 
 pub data Site { place: Place, thresholds: Thresholds, clock: LocalClock }
 
 // `timer` is the latest reading that the clock has shown so far. Dimming and dates go by it,
 // because it never goes back: it waits through a repeated hour, and jumps over a skipped one.
-pub data Minute { at: Instant, offset: Offset, timer: Reading, sun: Elevation, is_night: Bool }
+pub data Minute { at: Instant, offset: Offset, timer: Reading, sun: Elevation, is_dark: Bool }
 
 // The middle of a minute stands for all of it, so a crossing is rounded to the nearest minute.
 fn elevation_in(place: Place, minute: Instant) -> Elevation {
@@ -27,27 +27,27 @@ spec fn is_twilight(site: Site, first: Int, last: Int) -> Bool {
   }
 }
 
-// A twilight that came from the dark is night until the sun is up to `off`. One that came from the
-// day, or that has lasted a year, is night if the sun is below `on`.
-spec fn remembers_twilight(site: Site, at: Int, elevation: F64, is_night: Bool) -> Bool {
+// A twilight that came from a low sun is dark until the sun is up to `off`. One that came from a
+// high sun, or that has lasted a year, is dark if the sun is below `on`.
+spec fn remembers_twilight(site: Site, at: Int, elevation: F64, is_dark: Bool) -> Bool {
   (on, off) = (site.thresholds.on, site.thresholds.off)
   a_year_before = at - 366 * 1440
-  (if is_twilight(site, a_year_before, at) { is_night == (elevation < on) })
+  (if is_twilight(site, a_year_before, at) { is_dark == (elevation < on) })
     and every before: Instant {
       if a_year_before <= before < at and is_twilight(site, before + 1, at) {
         then = elevation_in(site.place, before)
-        (if then < on and then < off { is_night == (elevation < off) })
-          and if then >= on and then >= off { is_night == (elevation < on) }
+        (if then < on and then < off { is_dark == (elevation < off) })
+          and if then >= on and then >= off { is_dark == (elevation < on) }
       }
     }
 }
 
-// In twilight, whether it's night depends on how twilight began, and near a pole that may have been
+// In twilight, whether it's dark depends on how twilight began, and near a pole that may have been
 // months ago. If a whole year is twilight, the sun never leaves it.
 fn photocell_at(site: Site, at: Instant) -> Photocell {
   claim identical(result.thresholds, site.thresholds)
   claim identical(result.elevation, elevation_in(site.place, at))
-  claim remembers_twilight(site, at, result.elevation, result.is_night)
+  claim remembers_twilight(site, at, result.elevation, result.is_dark)
 
   a_year_before = at - 366 * minutes_per_day
   var start = at
@@ -59,12 +59,12 @@ fn photocell_at(site: Site, at: Instant) -> Photocell {
   }
 
   var photocell = Photocell(site.thresholds, elevation_in(site.place, start))
-  spec is_from_dark = site.thresholds.sky(photocell.elevation) is :dark
+  spec is_from_low = site.thresholds.sky(photocell.elevation) is :low
   for minute in start + 1..at + 1 {
     invariant identical(photocell.thresholds, site.thresholds)
     invariant identical(photocell.elevation, elevation_in(site.place, minute - 1))
-    invariant photocell.is_night
-      == (photocell.elevation < if is_from_dark { site.thresholds.off } else { site.thresholds.on })
+    invariant photocell.is_dark
+      == (photocell.elevation < if is_from_low { site.thresholds.off } else { site.thresholds.on })
 
     photocell.see(elevation_in(site.place, minute))
   }
@@ -79,16 +79,16 @@ pub spec fn is_unbroken(minutes: [Minute]) -> Bool {
   }
 }
 
-// It's night under a low sun and day under a high one. That changes only at a crossing, and each
+// It's dark under a low sun and light under a high one. That changes only at a crossing, and each
 // threshold switches the lamps its own way.
 spec fn follows_the_sun(minutes: [Minute], thresholds: Thresholds) -> Bool {
   every i in 0..minutes.size {
     now = minutes[i]
-    (if now.sun < thresholds.on and now.sun < thresholds.off { now.is_night })
-      and (if now.sun >= thresholds.on and now.sun >= thresholds.off { not now.is_night })
+    (if now.sun < thresholds.on and now.sun < thresholds.off { now.is_dark })
+      and (if now.sun >= thresholds.on and now.sun >= thresholds.off { not now.is_dark })
       and if i > 0 {
-        now.is_night
-          == is_night_after(thresholds, minutes[i - 1].is_night, minutes[i - 1].sun, now.sun)
+        now.is_dark
+          == is_dark_after(thresholds, minutes[i - 1].is_dark, minutes[i - 1].sun, now.sun)
       }
   }
 }
@@ -135,7 +135,7 @@ pub fn minutes(site: Site, start: Instant, end: Instant) -> List<Minute> {
   }
 
   claim follows_the_sun(result, site.thresholds)
-  claim if result is [first, ..] { remembers_twilight(site, start, first.sun, first.is_night) }
+  claim if result is [first, ..] { remembers_twilight(site, start, first.sun, first.is_dark) }
 
   var found = List<Minute>(), photocell = photocell_at(site, start)
   spec opening = photocell
@@ -144,13 +144,13 @@ pub fn minutes(site: Site, start: Instant, end: Instant) -> List<Minute> {
     invariant found.size == at - start and identical(photocell.thresholds, site.thresholds)
     invariant every i, minute in found { minute.at == start + i and minute.timer <= timer }
     invariant if found.last() is some(last) {
-      identical(last.sun, photocell.elevation) and last.is_night == photocell.is_night
+      identical(last.sun, photocell.elevation) and last.is_dark == photocell.is_dark
     }
 
     invariant if found.size == 0 {
       identical(photocell, opening)
     } else {
-      identical(found[0].sun, opening.elevation) and found[0].is_night == opening.is_night
+      identical(found[0].sun, opening.elevation) and found[0].is_dark == opening.is_dark
     }
 
     invariant timer == (found.last()?.timer else site.clock.reading_at(start))
@@ -161,7 +161,7 @@ pub fn minutes(site: Site, start: Instant, end: Instant) -> List<Minute> {
     offset = site.clock.offset_at(at)
     timer = max(timer, at + offset.minutes)
     photocell.see(elevation_in(site.place, at))
-    found.push(Minute { at, offset, timer, sun: photocell.elevation, is_night: photocell.is_night })
+    found.push(Minute { at, offset, timer, sun: photocell.elevation, is_dark: photocell.is_dark })
   }
 
   found

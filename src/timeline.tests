@@ -9,7 +9,7 @@ fn instant(text: Str) -> Instant {
 test "London's sunrise and sunset at midsummer are the published 04:43 and 21:21, to a minute" {
   london = site_at(51.5074, -0.1278, -0.833, -0.833)
   day = minutes(london, instant("2024-06-20T00:00"), instant("2024-06-21T00:00"))
-  daylight = day.filter(minute => not minute.is_night)
+  daylight = day.filter(minute => not minute.is_dark)
   sunrise = daylight[0].at
   expect sunrise == instant("2024-06-20T03:43")
   expect sunrise + daylight.size == instant("2024-06-20T20:21")
@@ -19,14 +19,14 @@ test "a twilight that began weeks ago keeps the state that it began with" {
   // At the North Pole the sun is near -8 degrees on both dates, rising in spring.
   is_spring = each(true, false)
   at = instant(if is_spring { "2027-02-28T00:00" } else { "2027-10-14T00:00" })
-  expect minutes(site_at(90.0, 0.0, -12.0, -4.0), at, at + 1)[0].is_night == is_spring
-  expect minutes(site_at(90.0, 0.0, -4.0, -12.0), at, at + 1)[0].is_night != is_spring
+  expect minutes(site_at(90.0, 0.0, -12.0, -4.0), at, at + 1)[0].is_dark == is_spring
+  expect minutes(site_at(90.0, 0.0, -4.0, -12.0), at, at + 1)[0].is_dark != is_spring
 }
 
-test "if the sun never reaches either threshold, it's night if the sun is below the one for on" {
+test "if the sun never reaches either threshold, it's dark if the sun is below the one for on" {
   at = instant("2027-01-01T00:00")
-  expect not minutes(site_at(90.0, 0.0, -30.0, 30.0), at, at + 1)[0].is_night
-  expect minutes(site_at(90.0, 0.0, 30.0, -30.0), at, at + 1)[0].is_night
+  expect not minutes(site_at(90.0, 0.0, -30.0, 30.0), at, at + 1)[0].is_dark
+  expect minutes(site_at(90.0, 0.0, 30.0, -30.0), at, at + 1)[0].is_dark
 }
 
 test "the timer jumps when clocks go forward, and waits when they go back" {

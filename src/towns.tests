@@ -8,7 +8,7 @@ fn expect_lines(arguments: Str, excerpt: Str) {
   expect output_of(arguments).lines().filter(line => wanted.has(line)) == wanted
 }
 
-test "London switches off later at weekends, and stays bright on holidays" with scenarios {
+test "London switches off later at weekends, and is undimmed on holidays" with scenarios {
   set_time_limit(120s)
   arguments = "--year 2027 --latitude 51.5 --longitude -0.13 --on -4 --off -3 --utc-offset +00:00"
     + " --dst-start 'last Sun Mar 01:00' --dst-end 'last Sun Oct 02:00' --dst-shift 60"
@@ -116,7 +116,7 @@ test "Tromsø's heading gives the elevation at which lamps go on in midwinter" w
     """)
 }
 
-test "Tromsø's heading says why an undimmed 1 January is dark at 00:30" with scenarios {
+test "Tromsø's heading says why an undimmed 1 January goes off at 00:30" with scenarios {
   set_time_limit(120s)
   arguments = "--year 2027 --latitude 69.65 --longitude 18.96 --on -2 --off -2 --utc-offset +01:00"
     + " --dim 00:30-05:00=0 --undimmed '1 Jan'"
