@@ -4,7 +4,7 @@ import time
 pub type Week = first | second | third | fourth | last
 pub type Weekday = Int where 1 <= it <= 7
 
-pub const weekday_names: [Str; 7] = [
+const weekday_names: [Str; 7] = [
   "Monday", "Tuesday", "Wednesday", "Thursday", "Friday", "Saturday", "Sunday",
 ]
 

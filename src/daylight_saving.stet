@@ -1,28 +1,14 @@
 // Yearly rules for daylight saving, and the clock changes that they lead to.
 import time
-import ./date_names { Week, Weekday, parse_month, parse_weekday, weekday_names }
 import ./local_time { Change, LocalClock, Offset, TimeOfDay, minutes_per_day }
+import ./yearly_days { YearlyDay, parse_yearly_day }
 
-pub type DayOfMonth = fixed(time.Day) | weekday(Week, Weekday)
-
-// When the clocks change each year. `time` is what they show just before they do.
-pub type Rule { day: DayOfMonth, month: time.Month, time: TimeOfDay }
-  where if day is :fixed(number) { number <= shortest_month(month) }
-
-// A rule for 29 February would say nothing about most years.
-const common_year = 2001
-
-fn shortest_month(month: time.Month) -> Int { time.days_in_month(common_year, month) }
+// When the clocks change each year. `time` is what they show just before they do. A rule for 29
+// February would say nothing about most years.
+pub type Rule { day: YearlyDay, time: TimeOfDay } where day.is_in_every_year()
 
 pub Rule is Shown {
-  fn text(self) -> Text {
-    day = match @day {
-      :fixed(number) => "{number}"
-      :weekday(week, weekday) => "{week.name} {weekday_names[weekday - 1]}"
-    }
-
-    "{day} {time.month_names[@month - 1]} {local_time.format_time(@time)}"
-  }
+  fn text(self) -> Text { "{@day} {local_time.format_time(@time)}" }
 }
 
 pub Rule is FromText {
@@ -30,73 +16,25 @@ pub Rule is FromText {
     + " letters, such as 'last Sun Mar 02:00' or '21 Mar 24:00'"
 
   fn read(text: Str) -> Rule? {
-    lower = text.lower_ascii()
-    words = lower.words().list()
-    [.., month_name, clock_time] = words else return none
-    month = parse_month(month_name)
-    day = parse_day(words[..words.size - 2], try month)
-    Rule { day: try day, month: try month, time: try local_time.parse_time(clock_time) }
+    words = text.words().list()
+    clock_time = try words.last()
+    day = try parse_yearly_day(words[..words.size - 1].join(" "))
+    if not day.is_in_every_year() { return none }
+    Rule { day, time: try local_time.parse_time(clock_time) }
   }
-}
-
-fn parse_day(words: [Str], month: time.Month) -> DayOfMonth? {
-  match words {
-    [digits] => {
-      date = try time.Date.of(common_year, month, try digits.parse_digits(10))
-      :fixed(date.day)
-    }
-    [week, weekday] => :weekday(try Week.from_name(week), try parse_weekday(weekday))
-    else => none
-  }
-}
-
-// Each year has one such date, since a month has each weekday once in any seven days.
-spec fn Rule.falls_on(self, date: time.Date) -> Bool {
-  date.month == @month and match @day {
-    :fixed(number) => date.day == number
-    :weekday(week, weekday) => time.weekday_of(date) == weekday and match week {
-      :first => date.day <= 7
-      :second => 7 < date.day <= 14
-      :third => 14 < date.day <= 21
-      :fourth => 21 < date.day <= 28
-      :last => date.day + 7 > time.month_length(date.year, date.month)
-    }
-  }
-}
-
-fn Rule.date_in(self, year: time.Year) -> time.Date {
-  claim never panics
-  claim result.year == year and @falls_on(result)
-
-  first = time.Date { year, month: @month, day: 1 }
-  day = match @day {
-    :fixed(number) => number
-    :weekday(week, weekday) => {
-      earliest = 1 + (weekday - first.weekday()).floor_mod(7)
-      weeks = if week is :last {
-        (time.days_in_month(year, @month) - earliest) / 7
-      } else {
-        Int(week)
-      }
-
-      earliest + 7 * weeks
-    }
-  }
-
-  time.Date { year, month: @month, day }
 }
 
 // When a clock with the offset `before` shows the rule's time on the rule's date. The clamp only
 // gives it a value for years that no caller passes.
 spec fn Rule.instant_in(self, year: Int, before: Offset) -> Int {
-  date = @date_in(year.clamp(0, 9999))
+  date = @day.date_in(year.clamp(0, 9999))
   time.epoch_day(date) * 1440 + @time - before.minutes
 }
 
 fn Rule.change_in(self, year: time.Year, before: Offset, after: Offset) -> Change {
   claim result.at == @instant_in(year, before) and result.offset == after
 
-  Change { at: local_time.midnight(@date_in(year)) + @time - before.minutes, offset: after }
+  Change { at: local_time.midnight(@day.date_in(year)) + @time - before.minutes, offset: after }
 }
 
 // The clocks have `offset` from `start` until `end`, which south of the equator is in the next

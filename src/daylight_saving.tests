@@ -4,9 +4,9 @@ import ./samples { clock_of, rule }
 fn offset(text: Str) -> Offset { Offset.read(text) else panic("that's an offset") }
 
 test "names may be short or long, in either case" {
-  expect "{rule("LAST sun mar 2:00")}" == "last Sunday March 02:00"
-  expect "{rule(" second  Sunday November 24:00 ")}" == "second Sunday November 24:00"
-  expect "{rule("21 Mar 00:00")}" == "21 March 00:00"
+  expect "{rule("LAST sun mar 2:00")}" == "last Sun Mar 02:00"
+  expect "{rule(" second  Sunday November 24:00 ")}" == "second Sun Nov 24:00"
+  expect "{rule("21 Mar 00:00")}" == "21 Mar 00:00"
 }
 
 test "a rule reads back as it's printed" (generated: Rule) {
@@ -29,25 +29,6 @@ test "a malformed rule, or a day that some years lack, is refused" {
   )
 
   expect Rule.read(text) is none
-}
-
-test "a weekday rule picks the same day as counting through the month" (
-  year: time.Year,
-  month: time.Month,
-  week: Week,
-  weekday: Weekday,
-) {
-  days = time.Date { year, month, day: 1 }.through(time.YearMonth { year, month }.last_day())
-  matching = days.filter(date => date.weekday() == weekday)
-  expected = match week {
-    :first => matching[0]
-    :second => matching[1]
-    :third => matching[2]
-    :fourth => matching[3]
-    :last => matching[matching.size - 1]
-  }
-
-  expect Rule { day: :weekday(week, weekday), month, time: 0 }.date_in(year) == expected
 }
 
 table Town  | zone: Str             | standard: Str | summer: Str | start: Str             | end: Str {

@@ -1,7 +1,8 @@
 // Nights, and the lists that choose among them. A night is known by the date on which it begins.
 import time
-import ./date_names { Week, Weekday, parse_month, parse_weekday, short_month, short_weekday }
+import ./date_names { Weekday, parse_weekday, short_weekday }
 import ./local_time { Reading, date_of }
+import ./yearly_days { MonthDay, YearlyDay, parse_month_day, parse_yearly_day }
 
 const noon = 12 * 60
 
@@ -18,32 +19,14 @@ pub fn night_of(reading: Reading) -> time.Date {
   date_of(reading - noon)
 }
 
-// A date in any year. Unlike in a daylight saving rule, it may be 29 February.
-pub data MonthDay { month: time.Month, day: time.Day } where day <= longest_month(month)
-
-const leap_year = 2000
-
-fn longest_month(month: time.Month) -> Int { time.days_in_month(leap_year, month) }
-
-pub MonthDay is Shown {
-  fn text(self) -> Text { "{@day} {short_month(@month)}" }
-}
-
-fn parse_month_day(text: Str) -> MonthDay? {
-  [digits, month] = text.words().list() else return none
-  date = try time.Date.of(leap_year, try parse_month(month), try digits.parse_digits(10))
-  MonthDay { month: date.month, day: date.day }
-}
-
 // A range with equal ends chooses the same night as `one`, but the heading repeats it as given.
-pub type DateItem = one(MonthDay) | range(MonthDay, MonthDay) | weekday(Week, Weekday, time.Month)
+pub type DateItem = one(YearlyDay) | range(MonthDay, MonthDay)
 
 pub DateItem is Shown {
   fn text(self) -> Text {
     match self {
       :one(only) => "{only}"
       :range(first, last) => "{first}-{last}"
-      :weekday(week, weekday, month) => "{week.name} {short_weekday(weekday)} {short_month(month)}"
     }
   }
 }
@@ -51,14 +34,8 @@ pub DateItem is Shown {
 fn parse_date_item(text: Str) -> DateItem? {
   if text.cut('-') is (first, some(last)) {
     :range(try parse_month_day(first), try parse_month_day(last))
-  } else if text.words().list() is [week, weekday, month] {
-    :weekday(
-      try Week.from_name(week.lower_ascii()),
-      try parse_weekday(weekday),
-      try parse_month(month),
-    )
   } else {
-    :one(try parse_month_day(text))
+    :one(try parse_yearly_day(text))
   }
 }
 
@@ -74,18 +51,9 @@ spec fn is_in_season(first: MonthDay, last: MonthDay, year: Int, night: time.Dat
 
 spec fn DateItem.names(self, night: time.Date) -> Bool {
   match self {
-    :one(only) => night.month == only.month and night.day == only.day
+    :one(only) => only.matches_spec(night)
     :range(first, last) => is_in_season(first, last, night.year, night)
       or is_in_season(first, last, night.year - 1, night)
-    :weekday(week, weekday, month) => night.month == month
-      and time.weekday_of(night) == weekday
-      and match week {
-        :first => night.day <= 7
-        :second => 7 < night.day <= 14
-        :third => 14 < night.day <= 21
-        :fourth => 21 < night.day <= 28
-        :last => night.day + 7 > time.month_length(night.year, night.month)
-      }
   }
 }
 
@@ -93,24 +61,14 @@ spec fn DateItem.names(self, night: time.Date) -> Bool {
 fn DateItem.matches(self, night: time.Date) -> Bool {
   claim result == @names(night)
 
-  day = (night.month, night.day)
   match self {
-    :one(only) => day == (only.month, only.day)
+    :one(only) => only.matches(night)
     :range(first, last) => {
+      day = (night.month, night.day)
       start = (first.month, first.day)
       end = (last.month, last.day)
       if start <= end { start <= day <= end } else { start <= day or day <= end }
     }
-    :weekday(week, weekday, month) =>
-      night.month == month and night.weekday() == weekday and is_in_week(night, week)
-  }
-}
-
-fn is_in_week(date: time.Date, week: Week) -> Bool {
-  if week is :last {
-    date.day + 7 > time.days_in_month(date.year, date.month)
-  } else {
-    (date.day - 1) / 7 == Int(week)
   }
 }
 
