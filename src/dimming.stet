@@ -1,6 +1,8 @@
 // Dimming periods, and the power that they allow at each reading of the local clock.
+import ./clauses { Clauses, parse_clauses }
+import ./date_lists { Dates, allowed_dates }
 import ./local_time { Reading, TimeOfDay, format_time, minutes_per_day, parse_time }
-import ./nights { Clauses, Dates, allowed_dates, night_at, night_of, parse_clauses }
+import ./nights { night_of, night_of_spec }
 
 // A percentage of full power. At 0 the lamps are off.
 pub type Power = Int where 0 <= it <= 100
@@ -60,17 +62,17 @@ pub fn Period.covers(self, reading: Reading) -> Bool {
 }
 
 // All that the engineer has asked for in the way of dimming. No period is in force during a night
-// that any of the `undimmed` lists has.
+// that any of the `undimmed` lists matches.
 pub data Plan { periods: List<Period> = [], undimmed: List<Dates> = [] }
 
 spec fn Plan.exempts(self, reading: Int) -> Bool {
-  any dates in @undimmed { dates.include(night_at(reading)) }
+  any dates in @undimmed { dates.matches_spec(night_of_spec(reading)) }
 }
 
 spec fn is_in_force(period: Period, plan: Plan, reading: Int) -> Bool {
   today = reading.floor_div(1440)
   (is_in_run(period, today, reading) or is_in_run(period, today - 1, reading))
-    and period.clauses.are_met(night_at(reading))
+    and period.clauses.matches_spec(night_of_spec(reading))
     and not plan.exempts(reading)
 }
 
@@ -128,13 +130,13 @@ pub fn allowed_power(plan: Plan, reading: Reading) -> Power {
   if not needs_date { return lowest }
 
   night = night_of(reading)
-  if plan.undimmed.any(dates => dates.has(night)) { return full_power }
+  if plan.undimmed.any(dates => dates.matches(night)) { return full_power }
   for i, period in plan.periods {
     invariant planned_power(plan, reading)
       <= lowest
       <= lowest_in_force(plan.periods[..i], plan, reading)
 
-    if period.covers(reading) and period.clauses.choose(night) {
+    if period.covers(reading) and period.clauses.matches(night) {
       lowest = min(lowest, period.power)
     }
   }

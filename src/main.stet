@@ -3,11 +3,11 @@ import cli
 import io
 import system
 import ./calendar { Year }
+import ./date_lists { Dates }
 import ./daylight_saving { DaylightSaving, Rule }
 import ./dimming { Period, Plan }
 import ./event_list
 import ./local_time { LocalClock, Offset, OffsetMinutes, minutes_per_day }
-import ./nights { Dates }
 import ./photocell { Thresholds }
 import ./report
 import ./sun { Elevation, Latitude, Longitude, Place }

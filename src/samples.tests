@@ -1,9 +1,9 @@
 // Builds settings for the tests, mostly from the text that a user would type.
 import time
+import ./date_lists { Dates }
 import ./daylight_saving { DaylightSaving, Rule }
 import ./dimming { Period, Plan }
 import ./local_time { LocalClock, Offset }
-import ./nights { Dates }
 import ./photocell { Thresholds }
 import ./sun { Elevation, Place }
 import ./timeline { Site }
