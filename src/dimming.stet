@@ -1,8 +1,9 @@
 // Dimming periods, and the power that they allow at each reading of the local clock.
 import ./clauses { Clauses, parse_clauses }
 import ./date_lists { Dates, allowed_dates }
+import ./lazy_night { LazyNight }
 import ./local_time { Reading, TimeOfDay, format_time, minutes_per_day, parse_time }
-import ./nights { night_of, night_of_spec }
+import ./nights { night_of_spec }
 
 // A percentage of full power. At 0 the lamps are off.
 pub type Power = Int where 0 <= it <= 100
@@ -110,33 +111,20 @@ pub proof fn changes_only_at_noon_or_a_given_time(plan: Plan, reading: Int) {
   claim planned_power(plan, reading - 1) == planned_power(plan, reading)
 }
 
-// Where periods overlap, the lowest power wins, so their order doesn't matter.
+// An undimmed night has full power. On any other, the lowest power wins among the periods in force,
+// so their order doesn't matter.
 pub fn allowed_power(plan: Plan, reading: Reading) -> Power {
   claim result == planned_power(plan, reading)
 
-  // This runs for every minute, so it first tries to do without working out the night's date.
-  var lowest: Power = full_power, needs_date = not plan.undimmed.is_empty()
+  var night = LazyNight(reading)
+  if night.is_in_any(plan.undimmed) { return full_power }
+
+  var lowest: Power = full_power
   for i, period in plan.periods {
-    invariant if not plan.exempts(reading) { planned_power(plan, reading) <= lowest }
-    invariant if not needs_date {
-      plan.undimmed.size == 0 and lowest == lowest_in_force(plan.periods[..i], plan, reading)
-    }
+    invariant night.reading == reading
+      and lowest == lowest_in_force(plan.periods[..i], plan, reading)
 
-    if period.covers(reading) {
-      if period.clauses.is_empty() { lowest = min(lowest, period.power) } else { needs_date = true }
-    }
-  }
-
-  if not needs_date { return lowest }
-
-  night = night_of(reading)
-  if plan.undimmed.any(dates => dates.matches(night)) { return full_power }
-  for i, period in plan.periods {
-    invariant planned_power(plan, reading)
-      <= lowest
-      <= lowest_in_force(plan.periods[..i], plan, reading)
-
-    if period.covers(reading) and period.clauses.matches(night) {
+    if period.covers(reading) and night.is_chosen_by(period.clauses) {
       lowest = min(lowest, period.power)
     }
   }
