@@ -211,7 +211,7 @@ pub fn schedule(minutes: [Minute], plan: Plan) -> Schedule {
     }
 
     events.append(more)
-    if power_in(minutes[i], plan) > 0 { lit_minutes += 1 }
+    if (events.last()?.after else opening_power) > 0 { lit_minutes += 1 }
   }
 
   Schedule { opening_power, events, lit_minutes }
