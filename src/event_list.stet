@@ -6,20 +6,22 @@ import ./lamps { Event }
 import ./local_time {
   Instant, LocalClock, Reading, date_of, format_time, minutes_shown, offset_shown, time_of,
 }
-import ./report { skipped_remark }
+import ./output { Output, skipped_remark }
 import ./timeline { Site }
-
-// The list is only safe to sort or merge if it has no `dates_out_of_order`.
-pub data EventList { text: Text, dates_out_of_order: List<time.Date> }
 
 type Row { line: Text, reading: Reading }
   claim reading_shown(@line.bytes) == @reading
 
-pub fn of(site: Site, plan: Plan, year: Year) -> EventList {
+// The list is only safe to sort or merge if it has no warnings.
+pub fn of(site: Site, plan: Plan, year: Year) -> Output {
   all_rows = rows(site.clock, calendar.year(site, plan, year))
   var text = "date,time,power,note\n"
   for each in all_rows { text.add("{each.line}\n") }
-  EventList { text, dates_out_of_order: dates_out_of_order(all_rows) }
+  Output { text, warnings: dates_out_of_order(all_rows).map(date => warning_of(date)) }
+}
+
+fn warning_of(date: time.Date) -> Text {
+  "lamps: warning: a time on {date} repeats or goes back, so keep every row in the order listed"
 }
 
 // The dates of the rows that aren't later than the row before, each once and as they first come up.

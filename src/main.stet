@@ -6,10 +6,9 @@ import ./calendar { Year }
 import ./date_lists { Dates }
 import ./daylight_saving { DaylightSaving, Rule }
 import ./dimming { Period, Plan }
-import ./event_list
 import ./local_time { LocalClock, Offset, OffsetMinutes, minutes_per_day }
 import ./photocell { Thresholds }
-import ./report
+import ./request { Layout, Request }
 import ./sun { Elevation, Latitude, Longitude, Place }
 import ./timeline { Site }
 
@@ -138,27 +137,31 @@ fn Options.site(self) -> Site {
   }
 }
 
-fn main() -> u8 {
-  options = cli.read<Options>("lamps", reject_repeats: true) catch e { return cli.report(e) }
-  plan = options.plan() catch e { return cli.report(e) }
-
+fn Options.layout(self) -> Layout {
   // `reject_repeats` only covers the options that take a value.
   if Env.args().count(argument => argument == "--csv") > 1 {
-    return cli.report(cli.invalid("lamps", "--csv was given twice"))
+    fail cli.invalid("lamps", "--csv was given twice")
   }
 
-  site = options.site() catch e { return cli.report(e) }
-  if not options.csv { return print(report.text(site, plan, options.year)) }
+  if @csv { :list } else { :calendar }
+}
 
-  // The warnings come last, so that they don't scroll away, and even if only some rows got out.
-  list = event_list.of(site, plan, options.year)
-  exit_code = print(list.text)
-  for date in list.dates_out_of_order {
-    io.print_error(
-      "lamps: warning: a time on {date} repeats or goes back, so keep every row in the order listed"
-    )
-  }
+// The order of these steps decides which of several mistakes is reported.
+fn read_request() -> Request {
+  options = cli.read<Options>("lamps", reject_repeats: true)
+  plan = options.plan()
+  layout = options.layout()
+  site = options.site()
+  Request { site, plan, year: options.year, layout }
+}
 
+fn main() -> u8 {
+  request = read_request() catch e { return cli.report(e) }
+  output = request.output()
+
+  // The warnings come last, so that they don't scroll away, and even if only some text got out.
+  exit_code = print(output.text)
+  for warning in output.warnings { io.print_error(warning) }
   exit_code
 }
 

@@ -7,6 +7,7 @@ import ./lamps { Event }
 import ./local_time {
   Instant, LocalClock, Offset, date_of, format_time, minutes_shown, offset_shown, time_of,
 }
+import ./output { skipped_remark }
 import ./photocell { Thresholds }
 import ./timeline { Site }
 
@@ -181,15 +182,6 @@ table change_of_power(before: Power, after: Power) -> Text {
 
 fn action(event: Event) -> Text {
   change_of_power(event.before, event.after) + skipped_remark(event)
-}
-
-// Gives the time that an event was set for if the clock has skipped it, and is otherwise empty.
-pub fn skipped_remark(event: Event) -> Text {
-  if event.due is some(due) and due != event.at + event.offset.minutes {
-    " (for the skipped {format_time(time_of(due))})"
-  } else {
-    ""
-  }
 }
 
 fn total_lit(days: [Day]) -> Text { hours(days.sum(day => day.schedule.lit_minutes)) }
