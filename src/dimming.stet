@@ -66,6 +66,8 @@ pub fn Period.covers(self, reading: Reading) -> Bool {
 // that any of the `undimmed` lists matches.
 pub data Plan { periods: List<Period> = [], undimmed: List<Dates> = [] }
 
+pub fn Plan.has_clauses(self) -> Bool { @periods.any(period => not period.clauses.is_empty()) }
+
 spec fn Plan.exempts(self, reading: Int) -> Bool {
   any dates in @undimmed { dates.matches_spec(night_of_spec(reading)) }
 }

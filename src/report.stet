@@ -9,6 +9,7 @@ import ./local_time {
 }
 import ./output { skipped_remark }
 import ./photocell { Thresholds }
+import ./sun { Place }
 import ./timeline { Site }
 
 pub fn text(site: Site, plan: Plan, year: Year) -> Text {
@@ -27,14 +28,19 @@ pub fn text(site: Site, plan: Plan, year: Year) -> Text {
 
 // Repeats the settings, so that a printed calendar can be checked and a wrong sign stands out.
 fn heading(site: Site, plan: Plan, year: Year) -> Text {
-  (latitude, longitude) = (site.place.latitude, site.place.longitude)
+  var entries: List<Text> = [place_entry(site.place)]
+  entries += threshold_entries(site.thresholds)
+  entries.push(dimming_entry(plan))
+  if not plan.undimmed.is_empty() { entries.push(undimmed_entry(plan)) }
+  if plan.has_clauses() or not plan.undimmed.is_empty() {
+    entries.push(entry("Nights", ["run from 12:00 on the day named until 12:00 the next day"]))
+  }
+
+  entries.push(entry("Clocks", clock_changes(site.clock, year)))
   """
     Streetlight calendar for {year}
 
-    Place    {angle(latitude, "north", "south")}, {angle(longitude, "east", "west")}
-    {threshold_lines(site.thresholds)}
-    {dimming_lines(plan)}
-    Clocks   {clock_changes(site.clock, year).join("\n         ")}
+    {entries.join("\n")}
 
     Times are local, to the nearest minute. The sun's elevation leaves out refraction and is good to
     about 0.01 degrees: seconds in most places, but many minutes where it grazes a threshold.
@@ -42,8 +48,20 @@ fn heading(site: Site, plan: Plan, year: Year) -> Text {
     """
 }
 
+const label_width = 9
+
+// A label in the heading, with its lines one above another beside it.
+fn entry(label: Str, lines: [Text]) -> Text {
+  label.pad_end(label_width) + lines.join("\n" + " ".repeat(label_width))
+}
+
+fn place_entry(place: Place) -> Text {
+  (latitude, longitude) = (place.latitude, place.longitude)
+  entry("Place", ["{angle(latitude, "north", "south")}, {angle(longitude, "east", "west")}"])
+}
+
 // With `on` above `off`, a sun that turns back between them switches back at the same threshold.
-fn threshold_lines(thresholds: Thresholds) -> Text {
+fn threshold_entries(thresholds: Thresholds) -> List<Text> {
   (on, off) = (thresholds.on, thresholds.off)
   var dusk = "as the sun's center sinks below {on} degrees", dawn = "as it rises to {off} degrees"
   if on > off {
@@ -51,24 +69,22 @@ fn threshold_lines(thresholds: Thresholds) -> Text {
     dawn.add(", or to {on} if it hasn't sunk below {off}")
   }
 
-  "On       {dusk}\nOff      {dawn}"
+  [entry("On", [dusk]), entry("Off", [dawn])]
 }
 
-fn dimming_lines(plan: Plan) -> Text {
-  has_clauses = plan.periods.any(period => not period.clauses.is_empty())
-  periods =
-    plan.periods.map(period => "{period}").join(if has_clauses { "\n         " } else { ", " })
-  var lines = "Dimming  {if periods.is_empty() { "none" } else { periods }}"
-  has_undimmed = not plan.undimmed.is_empty()
-  if has_undimmed {
-    lines.add("\nUndimmed {plan.undimmed.map(dates => "{dates}").join(",")}")
+// Clauses have commas of their own, so with any of them each period gets a line.
+fn dimming_entry(plan: Plan) -> Text {
+  if plan.periods.is_empty() { return entry("Dimming", ["none"]) }
+  periods = plan.periods.map(period => "{period}")
+  if plan.has_clauses() {
+    entry("Dimming", periods)
+  } else {
+    entry("Dimming", [periods.join(", ")])
   }
+}
 
-  if has_clauses or has_undimmed {
-    lines.add("\nNights   run from 12:00 on the day named until 12:00 the next day")
-  }
-
-  lines
+fn undimmed_entry(plan: Plan) -> Text {
+  entry("Undimmed", [plan.undimmed.map(dates => "{dates}").join(",")])
 }
 
 fn angle(degrees: F64, positive: Str, negative: Str) -> Text {

@@ -151,16 +151,23 @@ test "the heading gives second elevations only if --on is above --off" (on: Degr
   expect elevations_in(text, each("On ", "Off ")).size == if on > off { 3 } else { 1 }
 }
 
+// The heading's lines between Off and Clocks.
+fn plan_lines(plan: Plan) -> Text {
+  lines = heading_at_equator(Thresholds { on: -4.0, off: -4.0 }, plan).lines()
+  clocks = lines.find_where(line => line.starts_with("Clocks")) else panic("there's such a line")
+  lines[5..clocks].join("\n")
+}
+
 const nights_line = "Nights   run from 12:00 on the day named until 12:00 the next day"
 
 test "if any period has a clause, each has its own line in the heading" {
   clause = each("on Fri", "in 1 May", "except 1 May")
-  expect dimming_lines(plan_of(["23:00-05:00=50", "1:00-2:00=0 {clause}"]))
+  expect plan_lines(plan_of(["23:00-05:00=50", "1:00-2:00=0 {clause}"]))
     == "Dimming  23:00-05:00=50%\n         01:00-02:00=0% {clause}\n{nights_line}"
 }
 
 test "the heading has all the undimmed dates as one list, even with no dimming" {
-  expect dimming_lines(plan_of([], ["31 Dec, 24 Dec", "31 Dec"]))
+  expect plan_lines(plan_of([], ["31 Dec, 24 Dec", "31 Dec"]))
     == "Dimming  none\nUndimmed 31 Dec,24 Dec,31 Dec\n{nights_line}"
 }
 
