@@ -1,23 +1,38 @@
 # lamps
 
-Prints a year of streetlight switching and dimming times, from the sun's position and the local
-clock rules. `stet build` writes the program to tmp/main. This is the calendar for Tromsø:
+This command is for a town's lighting engineer, who needs a year of switching times for the
+streetlights. It works out when the lamps go on and off from the sun's position, and when they dim
+from the local clock, including daylight saving. It prints a calendar, or a list for a spreadsheet.
 
-    tmp/main --year 2027 --latitude 69.65 --longitude 18.96 --on -2 --off -1 \
-      --utc-offset +01:00 --dst-start 'last Sun Mar 02:00' --dst-end 'last Sun Oct 03:00' \
-      --dim 23:00-05:00=50 --dim 02:30-04:00=30
+## Making a calendar
 
-It has a table for each month, and the hours lit for each day, month and year. Some of its rows:
+These commands build the program and print London's calendar for 2027. The lamps go on as the sun
+sinks 4 degrees below the horizon, and off as it rises to 3 below. They're at half power from 23:00
+until 05:00, and at 30% from 01:30 until 04:00.
+
+    stet build
+    tmp/main --year 2027 --latitude 51.5 --longitude -0.13 --on -4 --off -3 \
+      --utc-offset +00:00 --dst-start 'last Sun Mar 01:00' --dst-end 'last Sun Oct 02:00' \
+      --dim 23:00-05:00=50 --dim 01:30-04:00=30
+
+The calendar has a heading that repeats the settings, a table for each month, and the hours lit for
+each day, month and year. These are some of its lines:
 
     Date            Offset      Lit  Begins  Events
-    2027-01-01 Fri  +01:00   24h00m     50%  on all day, 02:30 down to 30%, 04:00 up to 50%, 05:00 up to 100%, 23:00 down to 50%
-    2027-03-27 Sat  +01:00   10h29m     50%  02:30 down to 30%, 04:00 up to 50%, 05:00 up to 100%, 05:11 off, 18:42 on at 100%, 23:00 down to 50%
-    2027-03-28 Sun  changes   9h21m     50%  03:00+02:00 down to 30% (for the skipped 02:30), 04:00+02:00 up to 50%, 05:00+02:00 up to 100%, 06:07+02:00 off, 19:46+02:00 on at 100%, 23:00+02:00 down to 50%
-    2027-05-13 Thu  +02:00    1h40m     off  00:18 on at 50%, 01:58 off
-    2027-05-14 Fri  +02:00    0h00m     off  off all day
+    2027-01-01 Fri  +00:00   15h22m     50%  01:30 down to 30%, 04:00 up to 50%, 05:00 up to 100%, 07:49 off, 16:27 on at 100%, 23:00 down to 50%
+    2027-03-28 Sun  changes   9h45m     50%  02:00+01:00 down to 30% (for the skipped 01:30), 04:00+01:00 up to 50%, 05:00+01:00 up to 100%, 06:32+01:00 off, 19:47+01:00 on at 100%, 23:00+01:00 down to 50%
+    2027-06-21 Mon  +01:00    6h34m     50%  01:30 down to 30%, 04:00 up to 50%, 04:24 off, 21:50 on at 100%, 23:00 down to 50%
+    Lit in 2027: 4042h12m
 
 *Lit* is real time at any power above 0, and *Begins* is the power carried over from the day before.
-*Offset* is from universal time. On a day when it changes, every time carries its own.
+*Offset* is from universal time. On a day when it changes, every time carries its own. Near
+a pole, a row may say `on all day` or `off all day`.
+
+Only changes of power are listed. So a period's start or end isn't, if the sun has the lamps off or
+a lower power is in force. If the sun switches the lamps in the same minute, only that is listed.
+
+On this page it's *dark* while the sun calls for lamps, and otherwise it's *light*. A *night* runs
+by the clock from noon to noon, whatever the sun does.
 
 ## Options
 
@@ -75,14 +90,14 @@ goes by the night of the time that it was due.
 ## A list for a spreadsheet
 
 With `--csv`, there's a header, a `start` row with the power carried over as the year begins, and
-then a row for each of the calendar's events. Some of Tromsø's:
+then a row for each of the calendar's events. These are some of London's:
 
     date,time,power,note
     2027-01-01,00:00,50,start
-    2027-01-01,02:30,30,dimming
-    2027-03-28,03:00,30,dimming (for the skipped 02:30)
-    2027-03-28,06:07,0,sun
-    2027-10-31,02:30,30,dimming (UTC+02:00)
+    2027-01-01,01:30,30,dimming
+    2027-03-28,02:00,30,dimming (for the skipped 01:30)
+    2027-03-28,06:32,0,sun
+    2027-10-31,01:30,30,dimming (UTC+01:00)
 
 - `date` and `time` are what the local clock shows, with no offset.
 - `power` is the whole percentage from then on. Off is `0`.
@@ -90,8 +105,8 @@ then a row for each of the calendar's events. Some of Tromsø's:
   from 0. Any remark follows in brackets. No field holds a comma or needs quotes.
 
 **When clocks go back, they show some times twice, and only the note says which is meant.** Any row
-at such a time has its offset from universal time as a remark. Above, `(UTC+02:00)` is the first
-02:30, and `(UTC+01:00)` would be the second.
+at such a time has its offset from universal time as a remark. Above, `(UTC+01:00)` is the first
+01:30, and `(UTC+00:00)` would be the second.
 
 Rows are in the order in which they happen. So the time can go back with the clocks, and where rows
 share a minute, the last one's power holds. **Sorting or merging such a list can burn lamps all day
@@ -125,8 +140,8 @@ the same one, and the heading says so. With `--on -2 --off -6`, it reads:
     Off      as it rises to -6 degrees, or to -2 if it hasn't sunk below -6
 
 Trondheim's lamps (63.43 north, 10.39 east) then go off at 00:34 standard time on 23 May 2027, and
-at 02:27 on 24 May. Tromsø's are off from 09:31 to 13:53 on 21 December, though the sun never
-reaches -2.
+at 02:27 on 24 May. Tromsø's (69.65 north, 18.96 east) are off from 09:31 to 13:53 on 21 December,
+though the sun never reaches -2.
 
 ## Limits of the clock rules
 
@@ -135,88 +150,57 @@ A rule such as Israel's, the Friday before March's last Sunday, has to be given 
 
 ## What's proved and what's tested
 
-The proofs cover the way from the options, once they've been read, to the year's days and events,
-and to the text of each event's time and, with `--csv`, its power. They take the formula for the sun
-on trust, and hold for any run that finishes. What they leave out is under "Only tested".
+**It's proved that, for the settings that were read, the year's events give the right power in every
+minute:** none while it's light, and while it's dark the lowest among the periods in force, or else
+full power. No event is invented, lost or listed twice, even when clocks change. Each event's
+printed time names just one instant, and each lit minute is counted once. The proofs hold for any
+run that finishes.
 
-Below, it's *dark* while the sun calls for lamps, and a *night* runs by the clock from noon to noon.
+**The sun's position, reading the options and most of the printed text are only tested,** and so is
+the absence of crashes. The tests read back whole printed years, from pole to pole, and compare them
+minute by minute with the plain model in src/model.tests. It takes its clock from the tz database
+and chooses nights in its own way, but shares the formula for the sun. Each of those years' lists is
+compared with its printed calendar and the tz database.
 
-**The clock**
+`stet prove` checks the proofs, and `stet test --scripts` runs the tests.
 
-- The clocks take each daylight saving rule's offset on the day and at the time that it names, in
-  the year and the ones before and after, and change at no other time.
-- Daylight saving rules that have been read are refused just when they're incomplete, put the clocks
-  24 hours or more ahead of universal time, or make two changes less than a day apart in those three
-  years.
-- Every date of the year is there once. Its day lasts from when the clock first reaches its midnight
-  until it first reaches the next, so no minute is lost or counted twice.
+### What's proved, in detail
 
-**The sun**
+- **The clock** takes each daylight saving rule's offset on the day and at the time that it names,
+  in the year and the ones before and after, and changes at no other time. Rules that have been read
+  are refused just when they're incomplete, put the clocks 24 hours or more ahead of universal time,
+  or make two changes less than a day apart in those three years.
+- **Every date** is there once. Its day lasts from when the clock first reaches its midnight until
+  it first reaches the next, and begins at the power at which the last one ended. Its minutes lit
+  are those in which its events leave the power above 0.
+- **The sun** is taken in the middle of each minute. It's dark whenever the sun is below both `--on`
+  and `--off`, and never when it's above both. Between them, it gets dark only as the sun sinks past
+  `--on`, and light only as it rises to `--off`. The sun is followed from three days before the
+  year, and if it's between them then, its last crossing in the 366 days before decides.
+- **A period** is in force just when the clock is within its times, on a night that its clauses
+  choose and that isn't undimmed. When clocks go back, the latest time yet shown counts. A list
+  matches just the nights that its items name. Dimming changes only at noon or at a period's own
+  start or end, so it carries across midnight unbroken.
+- **The events** are in order, within each day and over the year. Each changes the power, and comes
+  from dusk, dawn or a change in dimming while it's dark. Each such change is listed once, when the
+  clock first reaches or passes its time, except that the minute of dusk or dawn has only the sun's
+  event, if any. A time with no date or offset of its own is read with its row's.
+- **The `--csv` list** has the instant and power of the calendar's start, and then those of its
+  events, each once and in order. A row's date and time are what the clock shows, and with any
+  offset in its remark they fit no other instant. The dates to warn of are just those of the rows
+  that aren't later than the row before, each once, so there are none just when the rows strictly
+  rise.
 
-- Each minute goes by the sun's elevation at the given place, in the middle of that minute.
-- It's dark whenever the sun is below both `--on` and `--off`, and never when it's above both.
-  Between them, it gets dark only as the sun sinks past `--on`, and light only as it rises to
-  `--off`.
-- The sun is followed from three days before the year begins. If it's between `--on` and `--off`
-  then, its last crossing in the 366 days before decides whether it's dark.
+### What's only tested, in detail
 
-**Dimming**
-
-- A period is in force just when the clock is within its times, on a night that its clauses choose
-  and that isn't undimmed. When clocks go back, the latest time yet shown counts.
-- A list of weekdays or dates matches just the nights that its items name, including ranges that
-  wrap, 29 February and days such as `last Sat Aug`.
-- On an undimmed night, the events give full power whenever it's dark.
-- Dimming changes only at noon or at a period's own start or end. So it carries across midnight
-  unbroken, even at the end of a week, season or year.
-
-**The events,** both of each day and of the whole year read as one list
-
-- While it's dark, following them gives the lowest power among the periods then in force, or full
-  power if there are none. While it's light, they give no power, and none lights a lamp.
-- Every event comes from dusk, dawn or a change in dimming while it's dark. They're in order, and
-  none is listed twice.
-- Each change in dimming while it's dark is listed exactly once, at the instant when the clock first
-  reaches or passes its time, however it jumps or repeats. The exception is the minute of dusk or
-  dawn, which has at most one event, the sun's.
-- Each event changes the power from what the one before left, and each day begins at the power at
-  which the last one ended.
-- A day's minutes lit are those in which its events leave the power above 0. Added up over the days,
-  they count each lit minute of the year once.
-
-**Times in the calendar**
-
-- An event's time names exactly one instant, which is the event's. A time with no date or offset of
-  its own is read with its row's. That the offset printed beside a time is the one that the local
-  clock has then is only tested.
-
-**The `--csv` list**
-
-- The first row has the instant and the power at which the calendar begins. The rest have those of
-  its events, each once and in order, and there are no others.
-- A row's date and time are what the clock shows at its instant. With any offset in its remark, they
-  fit no other instant.
-- The dates to warn of are just those of the rows whose date and time, as printed, aren't later than
-  those of the row before, each once. There are none just when every row is later than all before
-  it.
-
-**Only tested**
-
-- That no run crashes.
-- The sun's position, against published examples, and to 0.02 degrees against the Astronomical
+- The sun's position is compared with published examples, and to 0.02 degrees with the Astronomical
   Almanac's formulas from 1800 to 2200.
-- Reading the options' text, including clauses and lists, and the wording of refusals. Daylight
-  saving rules are also compared with the tz database.
-- That the calendar and the list are made from the settings that were read, and that all of their
-  days and events get printed.
-- That one year's calendar runs into the next, with rules that change the clocks around New Year.
-- The rest of the calendar's text: each event's power and wording, the time in "for the skipped
-  02:30", the other columns, the monthly and yearly totals, and the heading.
-- The rest of the `--csv` list: the header, whether a note says `sun` or `dimming`, its remark on a
-  skipped time, and that only repeated times have an offset.
-- That each date to warn of gets its line on standard error, and those lines' wording and order.
-
-The tests read back whole printed years, from pole to pole, and compare them minute by minute with a
-plain model. It takes its clock from the tz database and chooses nights in its own way, but shares
-the formula for the sun. Each of those years' lists is compared with its printed calendar and the tz
-database.
+- The tests cover reading the options, including clauses and lists, and the wording of refusals.
+  They compare daylight saving rules with the tz database, and check that one year's calendar runs
+  into the next when the clocks change around New Year.
+- They check that the calendar and the list are made from the settings that were read, and that all
+  of their days, events and warnings get printed.
+- In the calendar, they check the heading, the totals, the other columns, each event's power and
+  wording, the time in "for the skipped 01:30", and that the offset beside a time is the local one.
+- In the list, they check the header, whether a note says `sun` or `dimming`, the remark on a
+  skipped time, that only repeated times have an offset, and the warnings' wording and order.
