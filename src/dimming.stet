@@ -118,13 +118,13 @@ pub proof fn changes_only_at_noon_or_a_given_time(plan: Plan, reading: Int) {
 pub fn allowed_power(plan: Plan, reading: Reading) -> Power {
   claim result == planned_power(plan, reading)
 
-  var night = LazyNight(reading)
+  var night = LazyNight.around(reading)
   if night.is_in_any(plan.undimmed) { return full_power }
 
   var lowest: Power = full_power
   for i, period in plan.periods {
-    invariant night.reading == reading
-      and lowest == lowest_in_force(plan.periods[..i], plan, reading)
+    invariant night.date_spec() == night_of_spec(reading)
+    invariant lowest == lowest_in_force(plan.periods[..i], plan, reading)
 
     if period.covers(reading) and night.is_chosen_by(period.clauses) {
       lowest = min(lowest, period.power)
